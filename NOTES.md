@@ -1,0 +1,24 @@
+# Notes
+
+## Open questions about the spec
+- **Should duplicates affect the recommendation?** The spec's first line speaks of them, but its
+  rule names only yield. We follow the rule, and print the duplicates beside the recommendation.
+- **What is a false extra tag?** We count the tags in the reads beyond one for each starting
+  molecule that was read, which is how far counting tags would overstate the molecules. So a
+  miscopied tag isn't extra if it's the only tag that its molecule was read with.
+- **Can two tags be the same by chance?** The spec gives no tag length, so we assume not: every
+  starting molecule has its own tag, and every miscopy makes a new one.
+- **When is a class lost?** When it has no read, whether cleanup removed it or sampling missed it.
+- **Is yield measured before cleanup or after?** After, since that's the material the lab has.
+- **How do dwindling reagents slow the copying?** Every class's efficiency is multiplied by the
+  share of the scarcest reagent that's left. A copy uses the same reagents whatever its class.
+
+## Rules that must always hold
+1. Molecule counts are whole numbers. In a cycle they never fall, and at most double.
+2. The reaction never uses more of a reagent than I supplied.
+3. Every read traces to exactly one starting molecule. So each read is either the first of its
+   molecule or a duplicate, and no class shows more molecules than it started with.
+4. Cleanup and reading never make material: reads come only from what cleanup left.
+5. The recommendation is the fewest tested cycles that reach my required yield in my required share
+   of trials. If no tested count does, I'm told so, and nothing is recommended.
+6. The same plan and seed give me the same report.
