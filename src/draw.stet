@@ -1,0 +1,88 @@
+// Random draws of whole numbers. None of them visits the items one at a time, so a trillion
+// molecules cost little more than a thousand. None substitutes a normal curve for the real
+// distribution either, so small counts are right too.
+import random { Rng }
+
+pub type Count = Int where it >= 0
+pub type Chance = F64 where 0.0 <= it <= 1.0, "must be from 0 to 1"
+
+// With fewer successes than this to expect, it's quickest to count them one by one.
+const few_successes = 24.0
+
+// Returns how many of `tries` succeed, if each does so independently with this chance.
+pub fn binomial(edit rng: Rng, tries: Count, chance: F64) -> Count {
+  claim result <= tries
+
+  // Give each try a uniform number, and let it succeed if that's below the chance. Drawing the
+  // number of just one rank settles every try on one side of it. The rest are the same problem
+  // again, with about the square root of the successes to expect.
+  var successes = 0, open: Count = tries, p = chance
+  while open > 0 and p > 0.0 {
+    invariant successes >= 0 and successes + open <= tries
+
+    if p >= 1.0 { return successes + open }
+    if F64(open) * p < few_successes { return successes + count_rare(edit rng, open, p) }
+    if F64(open) * (1.0 - p) < few_successes {
+      return successes + (open - count_rare(edit rng, open, 1.0 - p))
+    }
+
+    rank = (F64(open) * p).to_int_clamped(1, open)
+    at_rank = beta(edit rng, F64(rank), F64(open - rank + 1))
+    if at_rank < p {
+      successes += rank
+      open -= rank
+      p = (p - at_rank) / (1.0 - at_rank)
+    } else {
+      open = rank - 1
+      p = p / at_rank
+    }
+  }
+
+  successes
+}
+
+// A binomial draw that adds up the chances of 0, 1, 2 … successes until they pass a uniform number.
+fn count_rare(edit rng: Rng, tries: Count, chance: F64) -> Count {
+  claim result <= tries
+
+  odds = chance / (1.0 - chance)
+  chance_of_none = (F64(tries) * (-chance).log1p()).exp()
+  loop {
+    var left = rng.float(), term = chance_of_none, successes: Count = 0
+    while term > 0.0 and successes < tries {
+      invariant successes <= tries
+
+      if left < term { return successes }
+      left -= term
+      term *= odds * F64(tries - successes) / F64(successes + 1)
+      successes += 1
+    }
+
+    // Otherwise rounding left the chances' sum just short of the number, so draw another.
+    if left < term { return successes }
+  }
+}
+
+// Both shapes must be at least 1.
+fn beta(edit rng: Rng, a: F64, b: F64) -> F64 {
+  x = gamma(edit rng, a)
+  x / (x + gamma(edit rng, b))
+}
+
+// Marsaglia and Tsang's method (2000), for a shape of at least 1.
+fn gamma(edit rng: Rng, shape: F64) -> F64 {
+  d = shape - 1.0 / 3.0
+  c = 1.0 / (9.0 * d).sqrt()
+  loop {
+    x = rng.normal()
+    t = c * x
+    if t <= -1.0 { continue }
+
+    // The paper's v is 1 + growth. Keeping the 1 apart saves the digits that a huge d magnifies.
+    growth = t * (3.0 + t * (3.0 + t))
+    u = rng.float()
+    if u < 1.0 - 0.0331 * x * x * x * x or u.ln() < 0.5 * x * x + d * (3.0 * t.log1p() - growth) {
+      return d + d * growth
+    }
+  }
+}
