@@ -41,6 +41,69 @@ pub fn binomial(edit rng: Rng, tries: Count, chance: F64) -> Count {
   successes
 }
 
+// Returns how many marked items are among `picks` that are taken from a pool at random, without
+// putting any back.
+pub fn hypergeometric(edit rng: Rng, pool: Count, marked: Count, picks: Count) -> Count {
+  require marked <= pool, picks <= pool
+  claim result <= marked and result <= picks and picks - result <= pool - marked
+
+  // Shortlist each item independently, at the rate that would give the right number on average. A
+  // list that's too long becomes the pool. One that isn't is taken, and the rest come from outside
+  // it. Either way, only about the square root of the picks are left to settle.
+  var found: Count = 0, good: Count = marked, other: Count = pool - marked, wanted: Count = picks
+  loop {
+    invariant wanted <= good + other and found + good <= marked and found + wanted <= picks
+    invariant picks - wanted - found + other <= pool - marked
+
+    if wanted == 0 or good == 0 { return found }
+    if other == 0 { return found + wanted }
+    if wanted == good + other { return found + good }
+
+    good_listed = binomial_of_ratio(edit rng, good, wanted, good + other)
+    other_listed = binomial_of_ratio(edit rng, other, wanted, good + other)
+    if good_listed + other_listed > wanted {
+      good = good_listed
+      other = other_listed
+    } else {
+      found += good_listed
+      good -= good_listed
+      other -= other_listed
+      wanted -= good_listed + other_listed
+    }
+  }
+}
+
+// Takes `limit` items at random from groups of these sizes, or all the items if there aren't that
+// many. Returns how many came from each group.
+pub fn pick_up_to(edit rng: Rng, groups: [Count], limit: Count) -> List<Count> {
+  claim result.size == groups.size
+  claim every i in 0..groups.size { result[i] <= groups[i] }
+  claim result.sum() == min(limit, groups.sum())
+
+  var pool: Count = groups.sum(), picked = List<Count>()
+  var wanted: Count = min(limit, pool)
+  for group in groups {
+    from_group = hypergeometric(edit rng, pool, group, wanted)
+    picked.push(from_group)
+    pool -= group
+    wanted -= from_group
+  }
+
+  picked
+}
+
+// A binomial draw with the chance `part / whole`. A float would round a ratio that's very near 1
+// up to 1, so for a large ratio this draws the failures.
+fn binomial_of_ratio(edit rng: Rng, tries: Count, part: Count, whole: Count) -> Count {
+  claim result <= tries
+
+  if part <= whole / 2 {
+    binomial(edit rng, tries, F64(part) / F64(whole))
+  } else {
+    tries - binomial(edit rng, tries, F64(whole - part) / F64(whole))
+  }
+}
+
 // A binomial draw that adds up the chances of 0, 1, 2 … successes until they pass a uniform number.
 fn count_rare(edit rng: Rng, tries: Count, chance: F64) -> Count {
   claim result <= tries

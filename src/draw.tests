@@ -41,3 +41,53 @@ test "an impossible try never succeeds, and a certain one always does" (seed: In
   expect binomial(edit rng, tries, 0.0) == 0
   expect binomial(edit rng, tries, 1.0) == tries
 }
+
+test "a hypergeometric draw has the textbook chances" {
+  (pool, marked, picks) = each((2, 1, 1), (10, 4, 3), (10, 7, 8), (50, 1, 49), (500, 200, 240))
+  var rng = random.new(4)
+  expect_chances(
+    List.filled_by(20_000, _ => hypergeometric(edit rng, pool, marked, picks)),
+    List.filled_by(
+      picks + 1,
+      k => choose(marked, k) * choose(pool - marked, picks - k) / choose(pool, picks),
+    ),
+  )
+}
+
+test "a huge hypergeometric draw follows the normal curve" {
+  pool = each(1_000_000_000_000, Int.max_value())
+  picks = each(10_000_000, pool / 2, pool - 10_000_000)
+  var rng = random.new(5)
+  draws = List.filled_by(5000, _ => hypergeometric(edit rng, pool, pool / 4, picks))
+
+  // Whole numbers are subtracted first, since a float can't hold the draws exactly.
+  expect_normal(
+    draws.map(drawn => drawn - picks / 4),
+    0.0,
+    variance: F64(picks) * 0.25 * 0.75 * F64(pool - picks) / F64(pool),
+  )
+}
+
+test "picking all but one of a huge pool leaves a random one" {
+  pool = Int.max_value()
+  var rng = random.new(6)
+  expect_chances(
+    List.filled_by(5000, _ => pool / 4 - hypergeometric(edit rng, pool, pool / 4, pool - 1)),
+    [0.75, 0.25],
+  )
+}
+
+test "a group's place in the list doesn't change its chances" {
+  place = each(0..3)
+  var rng = random.new(7)
+  expect_chances(
+    List.filled_by(10_000, _ => pick_up_to(edit rng, [4, 4, 4], 5)[place]),
+    List.filled_by(5, k => choose(4, k) * choose(8, 5 - k) / choose(12, 5)),
+  )
+}
+
+test "everything is picked if the limit allows it" {
+  var rng = random.new(8)
+  expect pick_up_to(edit rng, [3, 0, 5], each(8, 100)) == [3, 0, 5]
+  expect pick_up_to(edit rng, [], 4).is_empty()
+}
