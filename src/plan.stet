@@ -1,8 +1,10 @@
 // What the lab supplies. These types are also the format of a plan file, and hold all of its rules.
 import json { Json }
 import ./draw { Chance, Count }
+import ./quantity { Quantity }
 
 pub type Positive = Int where it >= 1
+pub type PositiveQuantity = Quantity where it >= 1
 pub type Name = Text where not it.is_blank(), "can't be blank"
 
 // A decimal and not a float, so that 7 trials of 100 are exactly 0.07.
@@ -10,12 +12,12 @@ pub type Share = Decimal(9) where 0 < it <= 1
 
 pub data Class {
   name: Name,
-  count: Positive,     // the starting molecules, each with its own tag
-  efficiency: Chance,  // that a molecule is copied in a cycle, while the reagents are full
+  count: PositiveQuantity,  // the starting molecules, each with its own tag
+  efficiency: Chance,       // that a molecule is copied in a cycle, while the reagents are full
   cleanup_loss: Chance = 0.0,
 }
 
-pub data Reagent { name: Name, amount: Count, per_copy: Positive = 1 }
+pub data Reagent { name: Name, amount: Quantity, per_copy: Positive = 1 }
 
 pub type Classes = List<Class>
   where not it.is_empty(), "must list at least one class",
@@ -31,9 +33,9 @@ pub data Plan {
   classes: Classes,
   reagents: Reagents,
   tag_miscopy_chance: Chance = 0.0,
-  reads: Positive,
+  reads: PositiveQuantity,
   cycles: CycleCounts,
-  required_yield: Count,
+  required_yield: Quantity,
   required_share: Share,
   trials: Positive = 100,
   seed: Int = 1,
@@ -48,19 +50,22 @@ pub fn parse(source: [u8]) -> Plan { json.decode_strict<Plan>(source) }
 
 // Returns how many copies can be made before the scarcest reagent runs out.
 pub fn copies_allowed(reagents: Reagents) -> Count {
-  claim every reagent in reagents { result * reagent.per_copy <= reagent.amount }
-  claim any reagent in reagents { (result + 1) * reagent.per_copy > reagent.amount }
+  claim every reagent in reagents { result * reagent.per_copy <= Int(reagent.amount) }
+  claim any reagent in reagents { (result + 1) * reagent.per_copy > Int(reagent.amount) }
 
   scarcest = reagents.min_by(Reagent.copies) else panic("there's at least one reagent")
   scarcest.copies()
 }
 
-fn Reagent.copies(self) -> Count { @amount / @per_copy }
+fn Reagent.copies(self) -> Count { Int(@amount) / @per_copy }
 
 // Whether the tube's total fits in an Int even once the reagents are all used.
 fn is_countable(classes: [Class], reagents: Reagents) -> Bool {
   var total: Int = copies_allowed(reagents)
-  for class in classes { total = total.checked_add(class.count) else return false }
+  for class in classes {
+    total = total.checked_add(Int(class.count)) else return false
+  }
+
   true
 }
 

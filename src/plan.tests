@@ -4,7 +4,7 @@ const sample = """
       \{"name": "easy", "count": 10, "efficiency": 0.9, "cleanup_loss": 0.25},
       \{"name": "hard", "count": 5, "efficiency": 0.6}
     ],
-    "reagents": [\{"name": "primer", "amount": 1000}, \{"name": "base", "amount": 899, "per_copy": 3}],
+    "reagents": [\{"name": "primer", "amount": 1e3}, \{"name": "base", "amount": 899, "per_copy": 3}],
     "reads": 50,
     "cycles": [2, 4],
     "required_yield": 100,
@@ -44,7 +44,7 @@ test "the scarcest reagent sets the number of copies" {
 
 test refusal {
   `"count": 5`, `"count": 0`       => `"classes[1].count": must be at least 1`
-  `"count": 5`, `"count": 5.5`     => `"classes[1].count": must be a whole number`
+  `"count": 5`, `"count": 5.5`     => `"classes[1].count": must be a whole number from 0 to 2^63 - 1`
   "0.6", "1.1"                     => `"classes[1].efficiency": must be from 0 to 1`
   "0.6", `"NaN"`                   => `"classes[1].efficiency": must be from 0 to 1`
   "0.25", "-0.1"                   => `"classes[0].cleanup_loss": must be from 0 to 1`
