@@ -23,6 +23,17 @@ pub fn expect_normal(draws: [Int], mean: F64, variance: F64) {
   }
 }
 
+// Compares the shares of two equally many draws that are at or below each value.
+pub fn expect_alike(draws: [Int], others: [Int]) {
+  for value in Set.of(others) {
+    hits = draws.count(drawn => drawn <= value)
+    other_hits = others.count(drawn => drawn <= value)
+    chance = F64(hits + other_hits) / F64(2 * draws.size)
+    expect F64(hits - other_hits).abs()
+      <= 5.0 * (F64(2 * draws.size) * chance * (1.0 - chance)).sqrt()
+  }
+}
+
 fn expect_share(hits: Int, tries: Int, chance: F64) {
   mean = F64(tries) * chance
 

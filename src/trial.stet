@@ -1,0 +1,69 @@
+// One run of the whole protocol: copy, clean up, and read.
+import random { Rng }
+import ./ancestry { trace_reads }
+import ./draw { Count }
+import ./plan { Plan }
+import ./reaction { Growth }
+
+// What became of one class.
+pub data Outcome {
+  yield: Count,  // the molecules that cleanup left
+  reads: Count,
+  molecules_read: Count,  // the starting molecules that have a read
+  duplicates: Count,
+  extra_tags: Count,
+}
+
+pub fn Outcome.is_lost(self) -> Bool { @reads == 0 }
+
+// Returns each class's outcome, in the plan's order.
+//
+// The copying comes first in the trial's random numbers. So a trial has the same reaction for every
+// cycle count, as far as that count goes, and the counts are compared like with like.
+pub fn run_trial(plan: Plan, number: Int, cycles: Count) -> List<Outcome> uses nothing {
+  claim result.size == plan.classes.size
+  claim every i in 0..result.size { traces_back(result[i], Int(plan.classes[i].count)) }
+
+  var rng = random.stream(plan.seed, number)
+  tube = reaction.amplify(edit rng, plan, cycles)
+  clean_up_and_read(edit rng, plan, tube)
+}
+
+// Whether each read is accounted for once, by one of the class's starting molecules.
+spec fn traces_back(outcome: Outcome, starting: Int) -> Bool {
+  outcome.molecules_read + outcome.duplicates == outcome.reads
+    and min(outcome.reads, 1) <= outcome.molecules_read <= starting
+    and outcome.extra_tags <= outcome.duplicates
+}
+
+fn clean_up_and_read(edit rng: Rng, plan: Plan, tube: [Growth]) -> List<Outcome> {
+  require tube.size == plan.classes.size
+  claim result.size == tube.size
+  claim every i in 0..tube.size { result[i].reads <= result[i].yield <= tube[i].latest() }
+  claim every i in 0..tube.size { traces_back(result[i], tube[i].starting()) }
+  claim result.sum(each => each.reads) == min(Int(plan.reads), result.sum(each => each.yield))
+
+  var kept = List<Count>()
+  for i, growth in tube {
+    lost = draw.binomial(edit rng, growth.latest(), plan.classes[i].cleanup_loss)
+    kept.push(growth.latest() - lost)
+  }
+
+  reads = draw.pick_up_to(edit rng, kept, Int(plan.reads))
+
+  // A random pick from what a random cleanup left is a random pick from the whole class, so the
+  // tracing doesn't need to know about the cleanup.
+  var outcomes = List<Outcome>()
+  for i, growth in tube {
+    traced = trace_reads(edit rng, growth, reads[i], plan.tag_miscopy_chance)
+    outcomes.push(Outcome {
+      yield: kept[i],
+      reads: reads[i],
+      molecules_read: traced.molecules,
+      duplicates: traced.duplicates,
+      extra_tags: traced.extra_tags,
+    })
+  }
+
+  outcomes
+}
