@@ -1,0 +1,66 @@
+import ./plans { class, plan_of }
+
+test "a summary totals the classes and averages the trials" {
+  plan = Plan { ..plan_of([class("a", 9, 0.5), class("b", 9, 0.5)]), required_yield: 30 }
+  trials: List<List<Outcome>> = [
+    [
+      Outcome { yield: 20, reads: 7, molecules_read: 4, duplicates: 3, extra_tags: 1 },
+      Outcome { yield: 10, reads: 3, molecules_read: 2, duplicates: 1, extra_tags: 1 },
+    ],
+    [
+      Outcome { yield: 24, reads: 10, molecules_read: 8, duplicates: 2, extra_tags: 0 },
+      Outcome { yield: 5, reads: 0, molecules_read: 0, duplicates: 0, extra_tags: 0 },
+    ],
+  ]
+  expect summarize(plan, 2, trials) == Summary {
+    cycles: 2,
+    trials_reaching_yield: 1,
+    lowest_yield: 29,
+    highest_yield: 30,
+    mean: Means { yield: 29.5, reads: 10.0, molecules_read: 7.0, duplicates: 3.0, extra_tags: 1.0 },
+    mean_lost_classes: 0.5,
+    classes: [
+      ClassSummary {
+        name: "a",
+        mean: Means {
+          yield: 22.0,
+          reads: 8.5,
+          molecules_read: 6.0,
+          duplicates: 2.5,
+          extra_tags: 0.5,
+        },
+        trials_lost: 0,
+      },
+      ClassSummary {
+        name: "b",
+        mean: Means {
+          yield: 7.5,
+          reads: 1.5,
+          molecules_read: 1.0,
+          duplicates: 0.5,
+          extra_tags: 0.5,
+        },
+        trials_lost: 1,
+      },
+    ],
+  }
+}
+
+test "trials differ from each other, and the seed repeats them" {
+  plan = plan_of([class("a", 50, 0.5)])
+  summary = run_trials(plan, 6)
+  expect summary.lowest_yield < summary.highest_yield
+  expect run_trials(plan, 6) == summary
+  expect run_trials(Plan { ..plan, seed: 2 }, 6) != summary
+}
+
+test "a class that copies better crowds out the other" {
+  plan = plan_of([class("easy", 1000, 0.95), class("hard", 1000, 0.3)])
+  expect run_trials(plan, 0).classes.map(class => class.trials_lost) == [0, 0]
+  expect run_trials(plan, 40).classes.map(class => class.trials_lost) == [0, 100]
+}
+
+test "the largest yields can be averaged" {
+  plan = plan_of([class("a", Int.max_value(), 1.0)], copies: 0)
+  expect run_trials(plan, 1).mean.yield == F64(Int.max_value())
+}
