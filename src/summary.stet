@@ -22,12 +22,20 @@ pub data Summary {
 // Each trial has its own random numbers, so the number of cores doesn't change the result.
 pub fn run_trials(plan: Plan, cycles: Count) -> Summary {
   claim result.cycles == cycles
+  claim result.trials_reaching_yield == successes(plan, cycles)
 
   summarize(
     plan,
     cycles,
     parallel.filled_by(plan.trials, number => run_trial(plan, number, cycles)),
   )
+}
+
+// How many of the plan's trials reach its required yield with this many cycles.
+pub spec fn successes(plan: Plan, cycles: Count) -> Int {
+  range_list(0, plan.trials).count(number => {
+    run_trial(plan, number, cycles).sum(each => each.yield) >= Int(plan.required_yield)
+  })
 }
 
 fn summarize(plan: Plan, cycles: Count, trials: [List<Outcome>]) -> Summary {
