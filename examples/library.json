@@ -1,0 +1,19 @@
+{
+  "classes": [
+    {"name": "balanced", "count": 600000, "efficiency": 0.95, "cleanup_loss": 0.2},
+    {"name": "short", "count": 150000, "efficiency": 0.99, "cleanup_loss": 0.6},
+    {"name": "GC-rich", "count": 250000, "efficiency": 0.7, "cleanup_loss": 0.2},
+    {"name": "rare hairpin", "count": 200, "efficiency": 0.35, "cleanup_loss": 0.2}
+  ],
+  "reagents": [
+    {"name": "primers", "amount": 6e12},
+    {"name": "nucleotides", "amount": 3e14, "per_copy": 300}
+  ],
+  "tag_miscopy_chance": 0.0005,
+  "reads": 500000,
+  "cycles": [0, 4, 8, 12, 14, 16, 18, 20, 24, 28],
+  "required_yield": 2e10,
+  "required_share": 0.95,
+  "trials": 200,
+  "seed": 1
+}

@@ -1,0 +1,59 @@
+// These tests run the real main on a simulated machine.
+import server/scenarios { CommandResult, run_command, start_command }
+
+const sample = """
+  \{"classes": [\{"name": "a", "count": 20, "efficiency": 0.8, "cleanup_loss": 0.1}],
+   "reagents": [\{"name": "primer", "amount": 5e3, "per_copy": 2}],
+   "tag_miscopy_chance": 0.05, "reads": 30, "cycles": [1, 6],
+   "required_yield": 200, "required_share": 0.9, "trials": 5, "seed": 7}
+  """
+
+fn with_tool(scene: fn()) {
+  scenarios.run(main, autostart: false, files: [("plan.json", sample)], scene)
+}
+
+test "a plan is read from a file or from standard input" with scenarios {
+  with_tool(() => {
+    result = run_command("plan.json")
+    expect result.exit_code == 0 and result.stderr == ""
+    expect result.stdout.contains("Recommended: 6 cycles")
+    expect run_command("-", input: sample) == result
+  })
+}
+
+test "--seed replaces the plan's seed" with scenarios {
+  with_tool(() => {
+    reseeded = run_command("plan.json --seed 8")
+    expect reseeded == run_command("-", input: sample.replace(`"seed": 7`, `"seed": 8`))
+    expect reseeded.stdout.cut('\n').1 != run_command("plan.json").stdout.cut('\n').1
+  })
+}
+
+test "with no recommendation, it prints the report and exits with 1" with scenarios {
+  with_tool(() => {
+    result = run_command("-", input: sample.replace("[1, 6]", "[1, 2]"))
+    expect result.exit_code == 1 and result.stderr == ""
+    expect result.stdout.contains("No recommendation")
+  })
+}
+
+test "bad input gets a message, no report, and exit code 2" with scenarios {
+  with_tool(() => {
+    expect run_command("x")
+      == CommandResult { exit_code: 2, stderr: "copycycles: \"x\": no such file or folder\n" }
+    expect run_command("-", input: sample.replace("0.8", "80")) == CommandResult {
+      exit_code: 2,
+      stderr: "copycycles: invalid plan: \"classes[0].efficiency\": must be from 0 to 1\n",
+    }
+
+    expect run_command("").exit_code == 2
+  })
+}
+
+test "a report that can't be written gets exit code 3" with scenarios {
+  with_tool(() => {
+    process = start_command("plan.json")
+    process.close_output()
+    expect process.wait_for_exit(1m) == 3
+  })
+}
