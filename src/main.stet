@@ -9,6 +9,7 @@ import ./study
 data Options {
   file: cli.FileOrDash,  // the plan, in JSON, or - for standard input
   seed: Int?,            // use this seed in place of the plan's
+  json: Bool,            // print JSON, with each class's results for every cycle count
 }
 
 Options is cli.Cli { file as "PLAN" }
@@ -29,7 +30,13 @@ fn main() -> u8 {
 
   if options.seed is some(seed) { chosen.seed = seed }
   results = study.run_study(chosen)
-  io.write_stdout(report.as_text(chosen, results)) catch e {
+  output = if options.json {
+    report.as_json(chosen, results)
+  } else {
+    report.as_text(chosen, results)
+  }
+
+  io.write_stdout(output) catch e {
     return io.report(exit_output_lost, "copycycles: the report is incomplete: {e}")
   }
 

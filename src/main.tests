@@ -1,4 +1,5 @@
 // These tests run the real main on a simulated machine.
+import json
 import server/scenarios { CommandResult, run_command, start_command }
 
 const sample = """
@@ -34,6 +35,21 @@ test "with no recommendation, it prints the report and exits with 1" with scenar
     result = run_command("-", input: sample.replace("[1, 6]", "[1, 2]"))
     expect result.exit_code == 1 and result.stderr == ""
     expect result.stdout.contains("No recommendation")
+  })
+}
+
+test "--json prints the results for a program" with scenarios {
+  with_tool(() => {
+    report = json.parse(run_command("plan.json --json").stdout)
+    expect report.at("seed").int() == 7 and report.at("trials").int() == 5
+    expect report.at("recommended_cycles").int() == 6
+
+    last = report.at("results").item(1)
+    expect last.at("cycles").int() == 6 and last.at("trials_reaching_yield").int() == 5
+    expect last.at("classes").item(0).at("mean").at("reads").float() == 30.0
+
+    short = run_command("- --json", input: sample.replace("[1, 6]", "[1]"))
+    expect short.exit_code == 1 and short.stdout.contains(`"recommended_cycles": null`)
   })
 }
 

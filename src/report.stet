@@ -1,8 +1,24 @@
-// Writes a study for a person to read.
+// Writes a study as tables for a person, or as JSON for a program.
+import json { Json }
 import unicode { Align }
 import ./plan { Plan, copies_allowed }
 import ./study { Study }
 import ./summary { Summary }
+
+data JsonReport { seed: Int, trials: Int, recommended_cycles: Int?, results: List<Summary> }
+
+JsonReport is Json { writes_null = true }
+
+pub fn as_json(plan: Plan, study: Study) -> Text {
+  report = JsonReport {
+    seed: plan.seed,
+    trials: plan.trials,
+    recommended_cycles: study.recommended_cycles,
+    results: study.summaries,
+  }
+
+  json.pretty(json.encode(report)) + "\n"
+}
 
 pub fn as_text(plan: Plan, study: Study) -> Text {
   recommended = study.summaries.first_where(summary => study.recommended_cycles == summary.cycles)
