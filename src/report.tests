@@ -1,3 +1,4 @@
+import ./draw { Chance }
 import ./plans { class, plan_of }
 import ./quantity { Quantity }
 import ./study { run_study }
@@ -65,4 +66,31 @@ test format_percent {
   0.0, 5.0    => "0.0%"
   1.0, 5000.0 => "<0.1%"
   1.0, 3.0    => "33.3%"
+}
+
+type Molecules = Int where 1 <= it <= Int.max_value() / 3
+type Cycles = Int where 0 <= it <= 70
+
+test "plans of any size can be run and reported" (
+  counts: (Molecules, Molecules),
+  copies: Molecules,
+  reads: Molecules,
+  cycles: Cycles,
+  efficiency: Chance,
+  loss: Chance,
+  tag_miscopy_chance: Chance,
+) {
+  plan = Plan {
+    ..plan_of([class("a", counts.0, efficiency), class("b", counts.1, 1.0, loss)], copies),
+    tag_miscopy_chance,
+    reads: Quantity(reads),
+    cycles: [cycles],
+    trials: 2,
+  }
+
+  study = run_study(plan)
+  expect counts.0 <= study.summaries[0].lowest_yield
+  expect study.summaries[0].highest_yield <= counts.0 + counts.1 + copies
+  expect as_text(plan, study).contains("Recommended: {cycles} cycle")
+  expect json.parse(as_json(plan, study)).at("recommended_cycles").int() == cycles
 }

@@ -1,0 +1,29 @@
+#!/bin/sh
+# Runs the built program, $PROGRAM, at the size of a real sequencing run.
+set -eu
+
+# Writes a plan with 100 classes, a billion starting molecules and a billion reads.
+plan() {
+  classes=
+  for n in $(seq 0 99); do
+    classes="$classes${classes:+,}
+      {\"name\": \"c$n\", \"count\": 1e7, \"efficiency\": 0.$((500 + 5 * n)), \"cleanup_loss\": 0.2}"
+  done
+  echo "{\"classes\": [$classes], \"reagents\": [{\"name\": \"primer\", \"amount\": 1e15}],
+    \"tag_miscopy_chance\": 0.001, \"reads\": 1e9, \"cycles\": [15, 5, 10, 35],
+    \"required_yield\": $1, \"required_share\": 0.95, \"trials\": 40}"
+}
+
+# Ten cycles give about 3e11 molecules, and fifteen about 7e12.
+plan 1e12 > plan.json
+"$PROGRAM" plan.json > first
+grep -q '^Recommended: 15 cycles' first
+
+# The trials run on several cores, which mustn't change the report.
+"$PROGRAM" - < plan.json > second
+cmp first second
+
+code=0
+plan 1e16 | "$PROGRAM" - > short || code=$?
+test "$code" = 1
+grep -q 'the reagents run out at 1,000,001,000,000,000 molecules' short
