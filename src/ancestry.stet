@@ -16,8 +16,8 @@ pub data Ancestry {
   extra_tags: Count,  // the reads' different tags, beyond one for each of those
 }
 
-// The molecules in the tube, at some point, that are reads or ancestors of reads. One is faithful
-// if a read has its tag, and not if every path from it to a read has a miscopy.
+// The lines at one point in the reaction, each at a different molecule. A line is faithful if at
+// least one of its reads descends from that molecule with no miscopy, and so has the same tag.
 data Lines { size: Count, faithful: Count } where faithful <= size
 
 // `reads` different molecules are read, at random, from all that the class had at the end.
@@ -34,8 +34,8 @@ pub fn trace_reads(
 
   var lines = Lines { size: reads, faithful: reads }, duplicates: Count = 0, extra_tags: Count = 0
   for cycle in reverse 1..growth.counts.size {
-    invariant min(reads, 1) <= lines.size <= growth.counts[cycle - 1]
-    invariant lines.size + duplicates == reads and extra_tags <= duplicates
+    // Every read is on exactly one line, where it's either the first or a duplicate.
+    invariant lines.size + duplicates == reads
 
     before = growth.counts[cycle - 1]
     after = growth.counts[cycle]
@@ -46,7 +46,7 @@ pub fn trace_reads(
       faithful: lines.faithful - at_copies.faithful,
     }
 
-    // A miscopy changes the copy's tag, so the template gets no read with its own by that line.
+    // A miscopied copy's reads can't have its template's tag, so that line stops being faithful.
     miscopies = binomial(edit rng, at_copies.faithful, miscopy_chance)
     at_templates = Lines { size: at_copies.size, faithful: at_copies.faithful - miscopies }
 

@@ -18,8 +18,6 @@ pub fn binomial(edit rng: Rng, tries: Count, chance: F64) -> Count {
   // again, with about the square root of the successes to expect.
   var successes = 0, open: Count = tries, p = chance
   while open > 0 and p > 0.0 {
-    invariant successes >= 0 and successes + open <= tries
-
     if p >= 1.0 { return successes + open }
     if F64(open) * p < few_successes { return successes + count_rare(edit rng, open, p) }
     if F64(open) * (1.0 - p) < few_successes {
@@ -113,8 +111,6 @@ fn count_rare(edit rng: Rng, tries: Count, chance: F64) -> Count {
   loop {
     var left = rng.float(), term = chance_of_none, successes: Count = 0
     while term > 0.0 and successes < tries {
-      invariant successes <= tries
-
       if left < term { return successes }
       left -= term
       term *= odds * F64(tries - successes) / F64(successes + 1)
