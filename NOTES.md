@@ -22,3 +22,18 @@
 5. The recommendation is the fewest tested cycles that reach my required yield in my required share
    of trials. If no tested count does, I'm told so, and nothing is recommended.
 6. The same plan and seed give me the same report.
+
+## Other rules that a user would notice
+- Cycle counts may come in any order, or twice. Each is tested once, fewest first. 0 means no copying.
+- A trial is the same reaction for every cycle count, as far as that count goes. A count's results
+  don't depend on which others are tested, but reordering the classes changes the random numbers.
+- If a cycle attempts more copies than the reagents allow, those that are made are chosen at random.
+- A plan needs at least one class, reagent and cycle count, and each class at least one molecule.
+  Names can't be blank or repeated, and a setting that isn't known is refused.
+- The required share is above 0, has at most nine decimal places, and is compared exactly: two
+  trials of three don't meet 0.67.
+- The starting molecules and the copies that the reagents allow must total less than 2^63. Trials
+  and cycles have no limit, so a plan that needs more memory than there is stops with exit code 102.
+- With no recommendation, the table of classes is for the most cycles tested, and the report says so
+  if the reagents couldn't give the required yield even with no cleanup loss.
+- A mean or a percentage that's above 0 is never shown as 0, but as `<0.01` or `<0.1%`.
