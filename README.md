@@ -17,23 +17,23 @@ Means of 200 trials, with seed 1:
 
 Cycles            Yield  Enough in    Reads  Duplicates  Dup. rate  Lost classes  Extra tags
      0          740,140      0/200  500,000           0       0.0%             0           0
-     4        9,552,277      0/200  500,000     109,123      21.8%             0         157
-     8      129,049,806      0/200  500,000     119,975      24.0%             0         368
-    12    1,796,600,076      0/200  500,000     125,912      25.2%          0.21         603
-    14    6,737,357,757      0/200  500,000     128,264      25.7%          0.52         726
-    16   25,110,013,356    200/200  500,000     130,185      26.0%          0.67         849
-    18   90,382,340,377    200/200  500,000     131,675      26.3%          0.83         974
-    20  284,485,538,602    200/200  500,000     132,810      26.6%          0.94       1,084
-    24  689,479,113,093    200/200  500,000     133,534      26.7%          0.94       1,175
-    28  690,592,213,219    200/200  500,000     133,602      26.7%          0.91       1,182
+     4        9,552,277      0/200  500,000     109,109      21.8%             0         157
+     8      129,049,813      0/200  500,000     119,962      24.0%             0         368
+    12    1,796,600,148      0/200  500,000     125,912      25.2%          0.22         603
+    14    6,737,358,377      0/200  500,000     128,269      25.7%          0.53         725
+    16   25,110,012,109    200/200  500,000     130,176      26.0%          0.68         848
+    18   90,382,343,744    200/200  500,000     131,670      26.3%          0.83         975
+    20  284,485,524,903    200/200  500,000     132,801      26.6%          0.94       1,082
+    24  689,479,102,178    200/200  500,000     133,549      26.7%          0.94       1,176
+    28  690,592,189,396    200/200  500,000     133,586      26.7%          0.89       1,182
 
 Classes after 16 cycles:
 
 Class                  Yield  Of start  Of reads  Dup. rate  Lost in
-balanced      20,591,488,789     60.0%     82.0%      28.0%    0/200
-short          3,560,524,648     15.0%     14.2%      20.4%    0/200
-GC-rich          957,980,673     25.0%      3.8%       4.3%    0/200
-rare hairpin          19,246     <0.1%     <0.1%       0.0%  134/200
+balanced      20,591,488,048     60.0%     82.0%      28.0%    0/200
+short          3,560,524,619     15.0%     14.2%      20.4%    0/200
+GC-rich          957,980,199     25.0%      3.8%       4.3%    0/200
+rare hairpin          19,243     <0.1%     <0.1%       0.0%  135/200
 
 Recommended: 16 cycles, the fewest tested that reach a yield of 20,000,000,000 in 95% of trials.
 ```

@@ -6,8 +6,8 @@ import random { Rng }
 pub type Count = Int where it >= 0
 pub type Chance = F64 where 0.0 <= it <= 1.0, "must be from 0 to 1"
 
-// With fewer successes than this to expect, it's quickest to count them one by one.
-const few_successes = 24.0
+// With fewer successes or failures than this to expect, it's quickest to count them one by one.
+const few_to_expect = 24.0
 
 // Returns how many of `tries` succeed, if each does so independently with this chance.
 pub fn binomial(edit rng: Rng, tries: Count, chance: F64) -> Count {
@@ -19,9 +19,10 @@ pub fn binomial(edit rng: Rng, tries: Count, chance: F64) -> Count {
   var successes = 0, open: Count = tries, p = chance
   while open > 0 and p > 0.0 {
     if p >= 1.0 { return successes + open }
-    if F64(open) * p < few_successes { return successes + count_rare(edit rng, open, p) }
-    if F64(open) * (1.0 - p) < few_successes {
-      return successes + (open - count_rare(edit rng, open, 1.0 - p))
+    rarer = min(p, 1.0 - p)
+    if F64(open) * rarer < few_to_expect {
+      rare = count_rare(edit rng, open, rarer)
+      return successes + if p <= 0.5 { rare } else { open - rare }
     }
 
     rank = (F64(open) * p).to_int_clamped(1, open)
@@ -104,6 +105,8 @@ fn binomial_of_ratio(edit rng: Rng, tries: Count, part: Count, whole: Count) -> 
 
 // A binomial draw that adds up the chances of 0, 1, 2 … successes until they pass a uniform number.
 fn count_rare(edit rng: Rng, tries: Count, chance: F64) -> Count {
+  // With a chance near 1, the chance of none would round to 0, and the sum would never grow.
+  require chance <= 0.5
   claim result <= tries
 
   odds = chance / (1.0 - chance)

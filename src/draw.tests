@@ -91,3 +91,19 @@ test "everything is picked if the limit allows it" {
   expect pick_up_to(edit rng, [3, 0, 5], each(8, 100)) == [3, 0, 5]
   expect pick_up_to(edit rng, [], 4).is_empty()
 }
+
+test "a few tries that are almost certain all succeed" {
+  var rng = random.new(9)
+  tries = each(1..60)
+  expect binomial(edit rng, tries, 1.0 - each(1e-16, 1e-14)) == tries
+}
+
+test "a binomial draw ends for any chance, however near 0 or 1" (
+  seed: Int,
+  tries: Count,
+  chance: Chance,
+) {
+  var rng = random.new(seed)
+  expect binomial(edit rng, tries, each(chance, 1.0 - chance, chance * 1e-15, 1.0 - chance * 1e-15))
+    <= tries
+}

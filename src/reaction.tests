@@ -38,3 +38,9 @@ test "the largest tube fills without overflowing" {
   plan = plan_of([class("a", 1, 1.0), class("b", 1, 0.9)], copies: Int.max_value() - 2)
   expect amplify(edit rng, plan, 200).sum(growth => growth.latest()) == Int.max_value()
 }
+
+test "a perfect class still doubles once the reagents are barely touched" {
+  var rng = random.new(6)
+  plan = plan_of([class("a", 2, 0.32), class("b", 12, 1.0)], copies: 403_765_342_491_583)
+  expect amplify(edit rng, plan, 12)[1].latest() == 12 * 4096
+}
