@@ -11,7 +11,8 @@
 - **When is a class lost?** When it has no read, whether cleanup removed it or sampling missed it.
 - **Is yield measured before cleanup or after?** After, since that's the material the lab has.
 - **How do dwindling reagents slow the copying?** Every class's efficiency is multiplied by the
-  share of the scarcest reagent that's left. A copy uses the same reagents whatever its class.
+  share of the scarcest reagent that's left: the smallest share of any, in the plan's units, so one
+  copy at 4 units leaves 7/11 of 11. A copy uses the same reagents whatever its class.
 
 ## Rules that must always hold
 1. Molecule counts are whole numbers. In a cycle they never fall, and at most double.

@@ -1,10 +1,11 @@
-// A slow, plain version of a trial, which keeps every molecule with its origin and its tag. It
-// shares no code with the real one.
+// A slow, plain version of a trial, which keeps every molecule with its origin and its tag, and
+// takes each copy's units out of every reagent. It shares no code with the real one.
 import random { Rng }
-import ./plan { Plan }
+import ./plan { Plan, Reagent }
 import ./trial { Outcome }
 
 data Molecule { class: Int, origin: Int, tag: Int }
+data Stock { reagent: Reagent, left: Int }
 
 pub fn model_trial(edit rng: Rng, plan: Plan, cycles: Int) -> List<Outcome> {
   tube = copy_molecules(edit rng, plan, cycles)
@@ -37,22 +38,23 @@ fn copy_molecules(edit rng: Rng, plan: Plan, cycles: Int) -> List<Molecule> {
     }
   }
 
-  possible = plan.reagents.map(reagent => Int(reagent.amount) / reagent.per_copy).min()
-    else panic("a plan has a reagent")
-  var left = possible
+  var stocks = plan.reagents.map(reagent => Stock { reagent, left: Int(reagent.amount) })
   for _ in 0..cycles {
-    if left == 0 { break }
-    share_left = F64(left) / F64(possible)
+    if not can_copy(stocks) { break }
+    share_left = stocks.map(stock => F64(stock.left) / F64(Int(stock.reagent.amount))).min()
+      else panic("a plan has a reagent")
     var templates = copy tube
     rng.shuffle(edit templates)
     for template in templates {
-      if left > 0 and rng.chance(plan.classes[template.class].efficiency * share_left) {
+      if can_copy(stocks) and rng.chance(plan.classes[template.class].efficiency * share_left) {
         tag = if rng.chance(plan.tag_miscopy_chance) { tube.size } else { template.tag }
         tube.push(Molecule { ..template, tag })
-        left -= 1
+        for edit stock in stocks { stock.left -= stock.reagent.per_copy }
       }
     }
   }
 
   tube
 }
+
+fn can_copy(stocks: [Stock]) -> Bool { stocks.all(stock => stock.left >= stock.reagent.per_copy) }

@@ -1,7 +1,7 @@
 // Runs the copying cycles. Molecules of one class are alike here, so it only counts them.
 import random { Rng }
 import ./draw { Count }
-import ./plan { Class, Plan, copies_allowed }
+import ./plan { Class, Plan, Reagent, copies_allowed }
 
 // One class's history. `counts[n]` is how many molecules it had after n cycles.
 pub type Growth { pub readonly counts: List<Count> }
@@ -37,7 +37,7 @@ pub fn amplify(edit rng: Rng, plan: Plan, cycles: Count) -> List<Growth> {
   for _ in 0..cycles {
     invariant copies_made(tube) + left == allowed
 
-    freshness = if left == 0 { 0.0 } else { F64(left) / F64(allowed) }
+    freshness = if left == 0 { 0.0 } else { scarcest_share(plan.reagents, allowed - left) }
     copies = draw_copies(edit rng, plan.classes, tube, freshness, left)
     for i in 0..tube.size {
       invariant copies_made(tube) + left == allowed and copies[i..].sum() <= left
@@ -54,8 +54,20 @@ spec fn copies_made(tube: [Growth]) -> Int {
   tube.sum(growth => growth.latest() - growth.starting())
 }
 
-// Returns how many copies each class makes in one cycle. `freshness` is the share of the reagents
-// that's left, and `left` is how many copies that allows.
+// Returns the smallest share that's left of any reagent after this many copies. It counts units and
+// not copies, since an amount needn't be a whole number of copies.
+fn scarcest_share(reagents: [Reagent], copies: Count) -> F64 {
+  var share = 1.0
+  for reagent in reagents {
+    amount = Int(reagent.amount)
+    share = min(share, F64(amount - copies * reagent.per_copy) / F64(amount))
+  }
+
+  share
+}
+
+// Returns how many copies each class makes in one cycle. `freshness` is the share that's left of
+// the scarcest reagent, and `left` is how many more copies the reagents allow.
 fn draw_copies(
   edit rng: Rng,
   classes: [Class],

@@ -1,4 +1,5 @@
-import ./plans { class, plan_of }
+import ./plan { Reagent }
+import ./plans { class, plan_of, reagent }
 import ./sampling { expect_chances }
 
 test "a perfect class doubles, and one that can't be copied stays as it is" {
@@ -21,6 +22,57 @@ test "copying slows as the reagents dwindle" {
     expect (F64(count) / expected - 1.0).abs() < 0.0002
     expected += expected * 0.8 * (1.0 - (expected - 1e9) / 1e12)
   }
+}
+
+test "the scarcest reagent slows every class, wherever it's listed" {
+  var rng = random.new(7)
+  var reagents: List<Reagent> = [
+    reagent("primer", 3_000_000_000_000, 1),
+    reagent("salt", 2_000_000_000_000_000, 900),
+  ]
+  reagents.insert(each(0..=2), reagent("base", 300_000_000_000_000, 300))
+  plan = Plan {
+    ..plan_of([class("a", 1_000_000_000, 0.8), class("b", 2_000_000_000, 0.5)]),
+    reagents,
+  }
+
+  tube = amplify(edit rng, plan, 20)
+  var a = 1e9, b = 2e9
+  for n in 0..=20 {
+    expect (F64(tube[0].counts[n]) / a - 1.0).abs() < 0.0002
+    expect (F64(tube[1].counts[n]) / b - 1.0).abs() < 0.0002
+    base_left = 1.0 - (a + b - 3e9) * 300.0 / 3e14
+    a += a * 0.8 * base_left
+    b += b * 0.5 * base_left
+  }
+}
+
+// The first copy leaves 7 units of 11, though it's one of only two that the reagent allows.
+test "units too few for a copy still count toward the share that's left" {
+  var rng = random.new(8)
+  plan = Plan { ..plan_of([class("a", 1, 1.0)]), reagents: [reagent("base", 11, 4)] }
+  neither = (4.0 / 11.0).powi(2)
+  expect_chances(List.filled_by(10_000, _ => amplify(edit rng, plan, 2)[0].latest() - 2), [
+    neither,
+    1.0 - neither,
+  ])
+}
+
+test "of two reagents that allow as many copies, the scarcest has the smaller share left" {
+  var reagents: List<Reagent> = [reagent("primer", 29, 10)]
+  reagents.insert(each(0, 1), reagent("base", 8, 4))
+  expect scarcest_share(reagents, 1) == 0.5
+}
+
+test "copying stops when any one reagent can't cover another copy" {
+  var rng = random.new(9)
+  (amount, copies) = each((0, 0), (6, 0), (7, 1), (69, 9), (70, 10))
+  plan = Plan {
+    ..plan_of([class("a", 3, 1.0)]),
+    reagents: [reagent("primer", 50, 1), reagent("base", amount, 7), reagent("salt", 900, 9)],
+  }
+
+  expect amplify(edit rng, plan, 100)[0].latest() == 3 + copies
 }
 
 test "the last of the reagents favors no class" {

@@ -1,8 +1,8 @@
 import ./model { model_trial }
-import ./plans { class, plan_of }
+import ./plans { class, plan_of, reagent }
 import ./sampling { expect_alike }
 
-type Case = uneven | starved | deep | read_in_full
+type Case = uneven | starved | deep | read_in_full | several_reagents | units_left_over
 
 fn plan_for(case: Case) -> Plan {
   match case {
@@ -32,6 +32,22 @@ fn plan_for(case: Case) -> Plan {
       tag_miscopy_chance: 0.3,
       reads: 1000,
       cycles: [4],
+    }
+    // The scarcest isn't the first, the last, the smallest amount or the most used by a copy.
+    :several_reagents => Plan {
+      ..plan_of([class("a", 5, 0.9, 0.2), class("b", 3, 0.6)]),
+      reagents: [reagent("primer", 90, 1), reagent("base", 280, 7), reagent("salt", 5000, 20)],
+      tag_miscopy_chance: 0.2,
+      reads: 15,
+      cycles: [4],
+    }
+    // Each reagent allows two copies, and has a different share left after them.
+    :units_left_over => Plan {
+      ..plan_of([class("a", 1, 0.9), class("b", 1, 0.1, 0.1)]),
+      reagents: [reagent("primer", 29, 10), reagent("base", 11, 4), reagent("salt", 14, 5)],
+      tag_miscopy_chance: 0.3,
+      reads: 3,
+      cycles: [2],
     }
   }
 }
