@@ -28,6 +28,10 @@ pub fn amplify(edit rng: Rng, plan: Plan, cycles: Count) -> List<Growth> {
     result[i].starting() == Int(plan.classes[i].count) and result[i].counts.size == cycles + 1
   }
 
+  claim every i in 0..result.size {
+    result[i].latest() <= Int(plan.classes[i].count) * 2.power(cycles)
+  }
+
   claim every reagent in plan.reagents {
     copies_made(result) * reagent.per_copy <= Int(reagent.amount)
   }

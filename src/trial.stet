@@ -24,9 +24,23 @@ pub fn run_trial(plan: Plan, number: Int, cycles: Count) -> List<Outcome> uses n
   claim result.size == plan.classes.size
   claim every i in 0..result.size { traces_back(result[i], Int(plan.classes[i].count)) }
 
+  // No class has more reads than yield, or more yield than doubling in every cycle would give.
+  claim every i in 0..result.size {
+    result[i].reads <= result[i].yield <= Int(plan.classes[i].count) * 2.power(cycles)
+  }
+
+  claim result.sum(each => each.reads) == min(Int(plan.reads), result.sum(each => each.yield))
+  claim reagents_cover(plan, result.sum(each => each.yield))
+
   var rng = random.stream(plan.seed, number)
   tube = reaction.amplify(edit rng, plan, cycles)
   clean_up_and_read(edit rng, plan, tube)
+}
+
+// Whether every reagent is enough to make this yield from the plan's starting molecules.
+pub spec fn reagents_cover(plan: Plan, yield: Int) -> Bool {
+  copies = yield - plan.classes.sum(class => Int(class.count))
+  every reagent in plan.reagents { copies * reagent.per_copy <= Int(reagent.amount) }
 }
 
 // Whether each read is accounted for once, by one of the class's starting molecules.
