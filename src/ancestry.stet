@@ -32,10 +32,18 @@ pub fn trace_reads(
   claim min(reads, 1) <= result.molecules <= growth.starting()
   claim result.extra_tags <= result.duplicates
 
+  // A duplicate takes a copy, and an extra tag takes a miscopy.
+  claim result.duplicates <= growth.latest() - growth.starting()
+  claim if miscopy_chance == 0.0 { result.extra_tags == 0 }
+
+  // Reading everything finds every starting molecule.
+  claim if reads == growth.latest() { result.molecules == growth.starting() }
+
   var lines = Lines { size: reads, faithful: reads }, duplicates: Count = 0, extra_tags: Count = 0
   for cycle in reverse 1..growth.counts.size {
     // Every read is on exactly one line, where it's either the first or a duplicate.
     invariant lines.size + duplicates == reads
+    invariant duplicates <= growth.latest() - growth.counts[cycle - 1]
 
     before = growth.counts[cycle - 1]
     after = growth.counts[cycle]

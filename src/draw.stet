@@ -12,6 +12,7 @@ const few_to_expect = 24.0
 // Returns how many of `tries` succeed, if each does so independently with this chance.
 pub fn binomial(edit rng: Rng, tries: Count, chance: F64) -> Count {
   claim result <= tries
+  claim if result > 0 { chance > 0.0 }
 
   // Give each try a uniform number, and let it succeed if that's below the chance. Drawing the
   // number of just one rank settles every try on one side of it. The rest are the same problem

@@ -32,6 +32,10 @@ pub fn amplify(edit rng: Rng, plan: Plan, cycles: Count) -> List<Growth> {
     result[i].latest() <= Int(plan.classes[i].count) * 2.power(cycles)
   }
 
+  claim every i in 0..result.size {
+    if plan.classes[i].efficiency == 0.0 { result[i].latest() == Int(plan.classes[i].count) }
+  }
+
   claim every reagent in plan.reagents {
     copies_made(result) * reagent.per_copy <= Int(reagent.amount)
   }
@@ -82,6 +86,9 @@ fn draw_copies(
   require classes.size == tube.size
   claim result.size == tube.size and result.sum() <= left
   claim every i in 0..tube.size { result[i] <= tube[i].latest() }
+  claim every i in 0..tube.size {
+    if classes[i].efficiency == 0.0 { result[i] == 0 }
+  }
 
   var attempts = List<Count>()
   for i, growth in tube {

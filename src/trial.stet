@@ -32,6 +32,21 @@ pub fn run_trial(plan: Plan, number: Int, cycles: Count) -> List<Outcome> uses n
   claim result.sum(each => each.reads) == min(Int(plan.reads), result.sum(each => each.yield))
   claim reagents_cover(plan, result.sum(each => each.yield))
 
+  // Nothing happens that the plan rules out.
+  claim every i in 0..result.size {
+    if plan.classes[i].cleanup_loss == 0.0 { result[i].yield >= Int(plan.classes[i].count) }
+  }
+
+  claim every i in 0..result.size {
+    if cycles == 0 or plan.classes[i].efficiency == 0.0 {
+      result[i].yield <= Int(plan.classes[i].count) and result[i].duplicates == 0
+    }
+  }
+
+  claim if plan.tag_miscopy_chance == 0.0 {
+    every each in result { each.extra_tags == 0 }
+  }
+
   var rng = random.stream(plan.seed, number)
   tube = reaction.amplify(edit rng, plan, cycles)
   clean_up_and_read(edit rng, plan, tube)
@@ -56,6 +71,17 @@ fn clean_up_and_read(edit rng: Rng, plan: Plan, tube: [Growth]) -> List<Outcome>
   claim every i in 0..tube.size { result[i].reads <= result[i].yield <= tube[i].latest() }
   claim every i in 0..tube.size { traces_back(result[i], tube[i].starting()) }
   claim result.sum(each => each.reads) == min(Int(plan.reads), result.sum(each => each.yield))
+  claim every i in 0..tube.size {
+    if plan.classes[i].cleanup_loss == 0.0 { result[i].yield == tube[i].latest() }
+  }
+
+  claim every i in 0..tube.size {
+    result[i].duplicates <= tube[i].latest() - tube[i].starting()
+  }
+
+  claim if plan.tag_miscopy_chance == 0.0 {
+    every each in result { each.extra_tags == 0 }
+  }
 
   var kept = List<Count>()
   for i, growth in tube {
