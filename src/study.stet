@@ -2,6 +2,7 @@
 import ./draw { Count }
 import ./plan { Plan, Share }
 import ./summary { Summary, run_trials, successes }
+import ./trial { reagents_cover }
 
 pub data Study {
   summaries: List<Summary>,  // one for each tested count, fewest cycles first
@@ -19,15 +20,49 @@ pub fn run_study(plan: Plan) -> Study uses nothing {
     }
   }
 
-  var counts: List<Count> = plan.cycles.sorted()
-  counts.dedup()
-  summaries = counts.map(cycles => run_trials(plan, cycles))
+  // A count is never recommended for a yield that the reagents couldn't make.
+  claim if result.recommended_cycles is not none { reagents_cover(plan, Int(plan.required_yield)) }
+
+  // Each tested count is reported once, fewest first, with its own trials.
+  claim every tested in plan.cycles {
+    any summary in result.summaries { summary.cycles == tested }
+  }
+
+  claim every i in 1..result.summaries.size {
+    result.summaries[i - 1].cycles < result.summaries[i].cycles
+  }
+
+  claim every summary in result.summaries {
+    plan.cycles.has(summary.cycles) and identical(summary, run_trials(plan, summary.cycles))
+  }
+
+  summaries = in_order(plan.cycles).map(cycles => run_trials(plan, cycles))
+
+  // This ties the test below to the rule, and saves the prover a long search.
+  prove every summary in summaries {
+    meets_share(summary.trials_reaching_yield, plan.trials, plan.required_share)
+      == is_enough(plan, summary.cycles)
+  }
+
   recommended_cycles = summaries
     .first_where(
       summary => meets_share(summary.trials_reaching_yield, plan.trials, plan.required_share)
     )
     .map(summary => summary.cycles)
   Study { summaries, recommended_cycles }
+}
+
+// Returns each count once, fewest first.
+fn in_order(counts: [Count]) -> List<Count> {
+  claim every count in counts { result.has(count) }
+  claim every count in result { counts.has(count) }
+  claim every i in 0..result.size {
+    every j in 0..i { result[j] < result[i] }
+  }
+
+  var ordered: List<Count> = counts.sorted()
+  ordered.dedup()
+  ordered
 }
 
 // Whether this many cycles reach the required yield in the required share of trials.

@@ -2,7 +2,7 @@
 import parallel
 import ./draw { Count }
 import ./plan { Plan }
-import ./trial { Outcome, run_trial }
+import ./trial { Outcome, reagents_cover, run_trial }
 
 // An Outcome's counts, averaged over the trials.
 pub data Means { yield: F64, reads: F64, molecules_read: F64, duplicates: F64, extra_tags: F64 }
@@ -23,6 +23,13 @@ pub data Summary {
 pub fn run_trials(plan: Plan, cycles: Count) -> Summary {
   claim result.cycles == cycles
   claim result.trials_reaching_yield == successes(plan, cycles)
+  claim reagents_cover(plan, result.highest_yield)
+  claim (result.trials_reaching_yield > 0) == (result.highest_yield >= Int(plan.required_yield))
+  claim result.classes.size == plan.classes.size
+  claim every i in 0..plan.classes.size {
+    result.classes[i].name == plan.classes[i].name
+      and result.classes[i].trials_lost == losses(plan, cycles, i)
+  }
 
   summarize(
     plan,
@@ -38,10 +45,30 @@ pub spec fn successes(plan: Plan, cycles: Count) -> Int {
   })
 }
 
+// How many of the plan's trials give one class no read with this many cycles.
+spec fn losses(plan: Plan, cycles: Count, class: Int) -> Int {
+  range_list(0, plan.trials).count(number => {
+    run_trial(plan, number, cycles).get(class) is some(outcome) and outcome.reads == 0
+  })
+}
+
 fn summarize(plan: Plan, cycles: Count, trials: [List<Outcome>]) -> Summary {
   claim result.cycles == cycles
   claim result.trials_reaching_yield
     == trials.count(outcomes => outcomes.sum(each => each.yield) >= Int(plan.required_yield))
+
+  claim every outcomes in trials {
+    result.lowest_yield <= outcomes.sum(each => each.yield) <= result.highest_yield
+  }
+
+  claim any outcomes in trials { outcomes.sum(each => each.yield) == result.lowest_yield }
+  claim any outcomes in trials { outcomes.sum(each => each.yield) == result.highest_yield }
+  claim result.classes.size == plan.classes.size
+  claim every i in 0..plan.classes.size {
+    result.classes[i].name == plan.classes[i].name
+      and result.classes[i].trials_lost
+        == trials.count(outcomes => outcomes.get(i) is some(outcome) and outcome.reads == 0)
+  }
 
   totals = trials.map(total_of)
   yields = totals.map(total => total.yield)
