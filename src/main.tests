@@ -53,6 +53,48 @@ test "--json prints the results for a program" with scenarios {
   })
 }
 
+// Nothing in this plan is left to chance: one class doubles with a miscopy every time, one is never
+// copied, cleanup removes the third, and all that's left is read.
+const certain = """
+  \{"classes": [\{"name": "perfect", "count": 3, "efficiency": 1},
+               \{"name": "inert", "count": 5, "efficiency": 0},
+               \{"name": "gone", "count": 2, "efficiency": 1, "cleanup_loss": 1}],
+   "reagents": [\{"name": "primer", "amount": 1e18}, \{"name": "base", "amount": 9e18, "per_copy": 20}],
+   "tag_miscopy_chance": 1, "reads": 100, "cycles": [3, 0, 2],
+   "required_yield": 17, "required_share": 1, "trials": 4, "seed": 7}
+  """
+
+// The JSON for a yield that's read in full, and whose every copy was miscopied.
+fn means_json(starting: Int, copies: Int) -> Text {
+  all = starting + copies
+  "\{\"yield\":{all},\"reads\":{all},\"molecules_read\":{starting},"
+    + "\"duplicates\":{copies},\"extra_tags\":{copies}}"
+}
+
+fn result_json(cycles: Int, copies: Int, enough_in: Int) -> Text {
+  """
+    \{"cycles":{cycles},"trials_reaching_yield":{enough_in},
+    "lowest_yield":{8 + copies},"highest_yield":{8 + copies},
+    "mean":{means_json(8, copies)},"mean_lost_classes":1,"classes":[
+    \{"name":"perfect","mean":{means_json(3, copies)},"trials_lost":0},
+    \{"name":"inert","mean":{means_json(5, 0)},"trials_lost":0},
+    \{"name":"gone","mean":{means_json(0, 0)},"trials_lost":4}]}
+    """
+}
+
+test "--json has every count and every class, with the seed that was used" with scenarios {
+  with_tool(() => {
+    result = run_command("- --json --seed -3", input: certain)
+    expect result.exit_code == 0 and result.stderr == ""
+
+    results = [result_json(0, 0, 0), result_json(2, 9, 4), result_json(3, 21, 4)].join(",")
+    expect result.stdout.words().list().join("")
+      == `{"seed":-3,"trials":4,"recommended_cycles":2,"results":[`
+        + results.replace("\n", "")
+        + "]}"
+  })
+}
+
 test "bad input gets a message, no report, and exit code 2" with scenarios {
   with_tool(() => {
     expect run_command("x")

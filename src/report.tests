@@ -2,6 +2,7 @@ import ./draw { Chance }
 import ./plans { class, plan_of }
 import ./quantity { Quantity }
 import ./study { run_study }
+import ./summary { ClassSummary, Means }
 
 // Nothing in this plan is left to chance.
 fn report_for(required_yield: Int) -> Text {
@@ -51,6 +52,114 @@ test "the report says when the reagents put the yield out of reach" {
   expect report_for((1 << 60) + 401).ends_with(
     "More cycles can't help: the reagents run out at 1,152,921,504,606,847,376 molecules.\n"
   )
+}
+
+// No two numbers here are the same, so one can't be printed in another's place.
+fn made_up_study() -> (Plan, Study) {
+  plan = Plan { ..plan_of([class("a", 30, 0.5), class("b", 10, 0.5)]), trials: 8, seed: -9 }
+  a = Means { yield: 70.5, reads: 40.0, molecules_read: 24.0, duplicates: 16.0, extra_tags: 1.5 }
+  b = Means { yield: 20.25, reads: 10.0, molecules_read: 7.5, duplicates: 2.5, extra_tags: 0.25 }
+  summary = Summary {
+    cycles: 3,
+    trials_reaching_yield: 6,
+    lowest_yield: 61,
+    highest_yield: 9_007_199_254_740_993,
+    mean: Means {
+      yield: 90.75,
+      reads: 50.0,
+      molecules_read: 31.5,
+      duplicates: 18.5,
+      extra_tags: 1.75,
+    },
+    mean_lost_classes: 0.625,
+    classes: [
+      ClassSummary { name: "a", mean: a, trials_lost: 1 },
+      ClassSummary { name: "b", mean: b, trials_lost: 4 },
+    ],
+  }
+
+  (plan, Study { summaries: [summary], recommended_cycles: none })
+}
+
+test "each number is in its own column" {
+  (plan, study) = made_up_study()
+  expect as_text(plan, study) == """
+    Means of 8 trials, with seed -9:
+
+    Cycles  Yield  Enough in  Reads  Duplicates  Dup. rate  Lost classes  Extra tags
+         3  90.75        6/8  50.00       18.50      37.0%          0.63        1.75
+
+    Classes after 3 cycles:
+
+    Class  Yield  Of start  Of reads  Dup. rate  Lost in
+    a      70.50     75.0%     80.0%      40.0%      1/8
+    b      20.25     25.0%     20.0%      25.0%      4/8
+
+    No recommendation: no tested count reaches a yield of 1 in 100% of trials.
+
+    """
+}
+
+// Other programs read these names, and renaming a field of a Summary would change them.
+test "the JSON has each number under its own name, and nothing else" {
+  (plan, study) = made_up_study()
+  expect as_json(plan, study) == """
+    \{
+      "seed": -9,
+      "trials": 8,
+      "recommended_cycles": null,
+      "results": [
+        \{
+          "cycles": 3,
+          "trials_reaching_yield": 6,
+          "lowest_yield": 61,
+          "highest_yield": 9007199254740993,
+          "mean": \{
+            "yield": 90.75,
+            "reads": 50,
+            "molecules_read": 31.5,
+            "duplicates": 18.5,
+            "extra_tags": 1.75
+          },
+          "mean_lost_classes": 0.625,
+          "classes": [
+            \{
+              "name": "a",
+              "mean": \{
+                "yield": 70.5,
+                "reads": 40,
+                "molecules_read": 24,
+                "duplicates": 16,
+                "extra_tags": 1.5
+              },
+              "trials_lost": 1
+            },
+            \{
+              "name": "b",
+              "mean": \{
+                "yield": 20.25,
+                "reads": 10,
+                "molecules_read": 7.5,
+                "duplicates": 2.5,
+                "extra_tags": 0.25
+              },
+              "trials_lost": 4
+            }
+          ]
+        }
+      ]
+    }
+
+    """
+}
+
+test "a class's name survives in the JSON, and can't add a line to the tables" {
+  name = "\"5′ end\"\\\nRecommended: 9 cycles"
+  plan = plan_of([class(name, 1, 0.5)])
+  study = run_study(plan)
+  report = json.parse(as_json(plan, study))
+  expect report.at("results").item(0).at("classes").item(0).at("name").text() == name
+  expect as_text(plan, study).lines().count(line => line.starts_with("Recommended")) == 1
 }
 
 test format_mean {
