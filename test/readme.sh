@@ -1,0 +1,18 @@
+#!/bin/sh
+# Checks that the built program, $PROGRAM, prints what README.md shows for the example plan.
+set -eu
+
+project=$(dirname "$0")/..
+example=$project/examples/library.json
+
+sed -n '/^The first run prints:$/,/^```$/p' "$project/README.md" | sed '1,/^```text$/d; $d' > shown
+"$PROGRAM" "$example" > printed
+diff shown printed
+
+# The README's other two runs.
+"$PROGRAM" "$example" --seed 2 > reseeded
+grep -q '^Means of 200 trials, with seed 2:$' reseeded
+test "$(sed 1d reseeded)" != "$(sed 1d printed)"
+
+"$PROGRAM" "$example" --json > json
+grep -q '^  "recommended_cycles": 16,$' json
