@@ -56,6 +56,27 @@ test refusal {
   "[2, 4]", "[2, -4]"              => `"cycles[1]": must be at least 0`
   "0.95", "95"                     => `"required_share": must be more than 0 and at most 1`
   `"reads": 50,`, ""               => `"reads": is needed`
+  `"reads": 50`, `"reads": 0`      => `"reads": must be at least 1`
+  "base", ""                       => `"reagents[1].name": can't be blank`
+  "899", "-1"                      => `"reagents[1].amount": must be a whole number from 0 to 2^63 - 1`
+  "0.95", "0"                      => `"required_share": must be more than 0 and at most 1`
+  "0.95", "0.9500000001"           => `"required_share": must have at most 9 digits after the point`
+  "0.95", "0.950000001"            => "accepted"
+}
+
+fn refusal_of_added(setting: Str) -> Text { refusal(`"reads": 50`, `"reads": 50, ` + setting) }
+
+test refusal_of_added {
+  `"trials": 0`               => `"trials": must be at least 1`
+  `"trials": 1`               => "accepted"
+  `"tag_miscopy_chance": 1.5` => `"tag_miscopy_chance": must be from 0 to 1`
+  `"reads": 60`               => `"reads": appears twice`
+}
+
+test "a plan needs a class and a reagent" {
+  (list, item) = each(("classes", "class"), ("reagents", "reagent"))
+  (_, some(from_list)) = sample.cut_text("\"{list}\": [") else panic("the sample has both")
+  expect refusal(from_list.cut(']').0, "") == "\"{list}\": must list at least one {item}"
 }
 
 test "a misspelled setting is refused" {

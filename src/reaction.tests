@@ -1,4 +1,4 @@
-import ./plan { Reagent }
+import ./plan { Positive, Reagent }
 import ./plans { class, plan_of, reagent }
 import ./sampling { expect_chances }
 
@@ -83,6 +83,38 @@ test "the last of the reagents favors no class" {
     4.0 / 6.0,
     1.0 / 6.0,
   ])
+}
+
+test "more cycles only add to the same history" (seed: Int) {
+  plan = Plan {
+    ..plan_of([class("a", 5, 0.9), class("b", 40, 0.3)]),
+    reagents: [reagent("primer", 900, 1), reagent("base", 2000, 3)],
+  }
+
+  var rng = random.new(seed), same_rng = random.new(seed)
+  cycles = each(0, 1, 7)
+  longer = amplify(edit rng, plan, 20)
+  for i, growth in amplify(edit same_rng, plan, cycles) {
+    expect growth.counts == longer[i].counts[..cycles + 1]
+  }
+}
+
+// The tube also has to hold the starting molecule.
+type Units = Int where 0 <= it < Int.max_value()
+
+test "any reagents are used until one can't cover a copy, and no further" (
+  seed: Int,
+  amounts: (Units, Units),
+  per_copy: (Positive, Positive),
+) {
+  var rng = random.new(seed)
+  plan = Plan {
+    ..plan_of([class("a", 1, 1.0)]),
+    reagents: [reagent("primer", amounts.0, per_copy.0), reagent("base", amounts.1, per_copy.1)],
+  }
+
+  copies = amplify(edit rng, plan, 200)[0].latest() - 1
+  expect copies == min(amounts.0 / per_copy.0, amounts.1 / per_copy.1)
 }
 
 test "the largest tube fills without overflowing" {

@@ -23,7 +23,20 @@ grep -q '^Recommended: 15 cycles' first
 "$PROGRAM" - < plan.json > second
 cmp first second
 
+# Nor may their number, to the last digit of any mean.
+"$PROGRAM" plan.json --json > all_cores
+for cores in 1 3; do
+  STET_CORES=$cores "$PROGRAM" plan.json --json > some_cores
+  cmp all_cores some_cores
+done
+
 code=0
 plan 1e16 | "$PROGRAM" - > short || code=$?
 test "$code" = 1
 grep -q 'the reagents run out at 1,000,001,000,000,000 molecules' short
+
+# No machine has the memory for this many trials.
+code=0
+sed 's/"trials": 40/"trials": 9223372036854775807/' plan.json | "$PROGRAM" - > none 2> why || code=$?
+test "$code" = 102
+test ! -s none
