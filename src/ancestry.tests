@@ -1,6 +1,6 @@
 import ./plans { class, plan_of }
 import ./reaction
-import ./sampling { expect_chances }
+import ./sampling { expect_chances, expect_normal }
 
 fn grown(starting: Int, efficiency: F64, cycles: Int) -> Growth {
   var rng = random.new(0)
@@ -27,6 +27,16 @@ test "reading everything finds every starting molecule, and every miscopy" (seed
     == Ancestry { molecules: 1000, duplicates: copies, extra_tags: 0 }
   expect trace_reads(edit rng, growth, growth.latest(), 1.0)
     == Ancestry { molecules: 1000, duplicates: copies, extra_tags: copies }
+}
+
+test "rare miscopies are found at their own rate when everything is read" {
+  var rng = random.new(7)
+  chance = each(5e-4, 1e-7)
+  growth = grown(1_000_000, 0.9, 20)
+  mean = F64(growth.latest() - 1_000_000) * chance
+  draws =
+    List.filled_by(2000, _ => trace_reads(edit rng, growth, growth.latest(), chance).extra_tags)
+  expect_normal(draws, mean, variance: mean * (1.0 - chance))
 }
 
 test "a molecule that's read once has no extra tag, even if it was miscopied" {

@@ -1,4 +1,4 @@
-import ./sampling { expect_chances, expect_normal }
+import ./sampling { expect_chances, expect_normal, expect_share }
 
 fn choose(n: Int, k: Int) -> F64 {
   var ways = 1.0
@@ -106,4 +106,22 @@ test "a binomial draw ends for any chance, however near 0 or 1" (
   var rng = random.new(seed)
   expect binomial(edit rng, tries, each(chance, 1.0 - chance, chance * 1e-15, 1.0 - chance * 1e-15))
     <= tries
+}
+
+// The chance that a gamma draw of a whole shape is above x.
+fn gamma_above(shape: Int, x: F64) -> F64 {
+  var sum = 0.0
+  for k in 0..shape { sum += x.powi(k) / F64(k + 1).gamma() }
+  sum * (-x).exp()
+}
+
+// A binomial draw uses large shapes, where an error here is too small for its own tests to see.
+test "a gamma draw has the textbook chances" {
+  shape = each(1, 2, 25)
+  var rng = random.new(10)
+  draws = List.filled_by(50_000, _ => gamma(edit rng, F64(shape)))
+  for z in [-0.95, -0.5, 0.0, 1.0, 3.0] {
+    x = F64(shape) + z * F64(shape).sqrt()
+    expect_share(draws.count(drawn => drawn > x), draws.size, gamma_above(shape, x))
+  }
 }

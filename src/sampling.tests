@@ -34,7 +34,7 @@ pub fn expect_alike(draws: [Int], others: [Int]) {
   }
 }
 
-fn expect_share(hits: Int, tries: Int, chance: F64) {
+pub fn expect_share(hits: Int, tries: Int, chance: F64) {
   mean = F64(tries) * chance
 
   // The 1 is there because hits are whole, and the mean may be a small fraction.

@@ -80,3 +80,16 @@ test "a trial is the same reaction for every cycle count" (number: u8) {
   yields = List.filled_by(12, cycles => run_trial(plan, Int(number), cycles)[0].yield)
   for n in 1..12 { expect yields[n - 1] <= yields[n] <= 2 * yields[n - 1] }
 }
+
+// A share of trials means little if some are repeats. Yields this large never match by chance.
+test "no trial repeats another, of its own seed or a nearby one" {
+  plan = plan_of([class("a", 1 << 55, 0.5), class("b", 1 << 55, 0.5)])
+  var seen = Set<List<Int>>()
+  for seed in -1..=1 {
+    for number in 0..3000 {
+      seen.add(run_trial(Plan { ..plan, seed }, number, 1).map(outcome => outcome.yield))
+    }
+  }
+
+  expect seen.size == 3 * 3000
+}
