@@ -24,8 +24,9 @@ test "a plan is read from a file or from standard input" with scenarios {
 
 test "--seed replaces the plan's seed" with scenarios {
   with_tool(() => {
-    reseeded = run_command("plan.json --seed 8")
-    expect reseeded == run_command("-", input: sample.replace(`"seed": 7`, `"seed": 8`))
+    seed = each(8, 0)
+    reseeded = run_command("plan.json --seed {seed}")
+    expect reseeded == run_command("-", input: sample.replace(`"seed": 7`, "\"seed\": {seed}"))
     expect reseeded.stdout.cut('\n').1 != run_command("plan.json").stdout.cut('\n').1
   })
 }
@@ -35,6 +36,13 @@ test "with no recommendation, it prints the report and exits with 1" with scenar
     result = run_command("-", input: sample.replace("[1, 6]", "[1, 2]"))
     expect result.exit_code == 1 and result.stderr == ""
     expect result.stdout.contains("No recommendation")
+  })
+}
+
+test "no copying at all can be the recommendation" with scenarios {
+  with_tool(() => {
+    result = run_command("-", input: certain.replace(`"required_yield": 17`, `"required_yield": 8`))
+    expect result.exit_code == 0 and result.stdout.contains("Recommended: 0 cycles")
   })
 }
 

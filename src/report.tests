@@ -1,5 +1,5 @@
 import ./draw { Chance }
-import ./plans { class, plan_of }
+import ./plans { class, plan_of, reagent }
 import ./quantity { Quantity }
 import ./study { run_study }
 import ./summary { ClassSummary, Means }
@@ -52,6 +52,16 @@ test "the report says when the reagents put the yield out of reach" {
   expect report_for((1 << 60) + 401).ends_with(
     "More cycles can't help: the reagents run out at 1,152,921,504,606,847,376 molecules.\n"
   )
+}
+
+test "it's the scarcest of several reagents that puts the yield out of reach" {
+  plan = Plan {
+    ..plan_of([class("a", 2, 0.5), class("b", 3, 0.5)]),
+    reagents: [reagent("primer", 50, 1), reagent("base", 69, 7), reagent("salt", 900, 9)],
+    required_yield: 15,
+  }
+
+  expect as_text(plan, run_study(plan)).ends_with("the reagents run out at 14 molecules.\n")
 }
 
 // No two numbers here are the same, so one can't be printed in another's place.
@@ -168,6 +178,12 @@ test format_mean {
   2.5                  => "2.50"
   1234567.8            => "1,234,568"
   F64(Int.max_value()) => "9,223,372,036,854,775,808"
+}
+
+test "nothing above 0 is shown as 0" {
+  small = F64(each(1..=200)) * each(1e-4, 1e-300)
+  expect format_mean(small).bytes.any(byte => byte is '1'..='9')
+  expect format_percent(small, 10.0).bytes.any(byte => byte is '1'..='9')
 }
 
 test format_percent {

@@ -60,6 +60,11 @@ test "a class that copies better crowds out the other" {
   expect run_trials(plan, 40).classes.map(class => class.trials_lost) == [0, 100]
 }
 
+test "every class that a trial loses is counted" {
+  plan = plan_of([class("a", 5, 0.5, 1.0), class("kept", 5, 0.5), class("b", 5, 0.5, 1.0)])
+  expect run_trials(plan, 2).mean_lost_classes == 2.0
+}
+
 test "the largest yields can be averaged" {
   plan = plan_of([class("a", Int.max_value(), 1.0)], copies: 0)
   expect run_trials(plan, 1).mean.yield == F64(Int.max_value())
