@@ -23,6 +23,20 @@ pub data Summary {
 pub fn run_trials(plan: Plan, cycles: Count) -> Summary {
   claim result.cycles == cycles
   claim result.trials_reaching_yield == successes(plan, cycles)
+  claim every number in 0..plan.trials {
+    result.lowest_yield
+      <= run_trial(plan, number, cycles).sum(each => each.yield)
+      <= result.highest_yield
+  }
+
+  claim any number in 0..plan.trials {
+    run_trial(plan, number, cycles).sum(each => each.yield) == result.lowest_yield
+  }
+
+  claim any number in 0..plan.trials {
+    run_trial(plan, number, cycles).sum(each => each.yield) == result.highest_yield
+  }
+
   claim reagents_cover(plan, result.highest_yield)
   claim (result.trials_reaching_yield > 0) == (result.highest_yield >= Int(plan.required_yield))
   claim result.classes.size == plan.classes.size
