@@ -80,21 +80,36 @@ grows with classes × trials.
 ## What's proved, and what's tested
 
 Proved, for every plan and seed, of any run that finishes:
-- Counts are whole numbers. In a cycle a class's count never falls, and at most doubles.
-- A reaction's copies never use more of any reagent than the plan supplies.
+- Counts are whole numbers. In a cycle a class's count never falls, and at most doubles. So its yield
+  is at most its starting count, doubled once for each cycle.
+- A reaction's copies never use more of any reagent than the plan supplies, and no trial's yield is
+  more than the starting molecules and the reagents could make.
 - Each read is counted once, as the first of a starting molecule of its class or as a duplicate. A
   class that has reads shows at least one starting molecule, and never more than it began with. It
   has no more extra tags than duplicates.
-- Cleanup never adds molecules, and no class has more reads than cleanup left of it. The reads total
-  what the plan asked for, or the whole yield if that's less.
+- Cleanup never adds molecules, and no class has more reads than cleanup left of it. A trial's reads
+  total what the plan asked for, or its whole yield if that's less.
+- With no cleanup loss, a class yields at least what it began with. With no cycles or an efficiency
+  of 0, it yields no more than that, and has no duplicates. With no chance of a miscopy, there are no
+  extra tags.
+- Each tested count has one result, fewest cycles first. Its lowest and highest yields, the number of
+  trials that reach the required yield, and the number that lose each class are those of its trials.
 - The recommendation is the fewest tested cycles whose trials reach the required yield in the
-  required share. There's none only if no tested count does.
+  required share. There's none only if no tested count does, and never one for a yield that the
+  reagents couldn't make.
+
+The proofs start from the plan once it's read, and stop at the results before they're printed. They
+say which counts a trial can have, and not how likely each is, or that a run finishes.
 
 Only tested:
-- That the random draws have the right chances, and so that the duplicates and tags are the right
-  numbers and not just possible ones. The draws are compared with textbook distributions, and whole
-  trials with a model that follows every molecule, with its origin and its tag.
-- Reading the plan, the means and lost classes, printing the report, and the exit codes.
-- That the same plan and seed give the same report.
+- That the random draws have the right chances, and so that the yields, duplicates and tags are the
+  right numbers and not just possible ones. The draws are compared with textbook distributions, and
+  whole trials with a model that follows every molecule, with its origin and its tag, and every unit
+  of each reagent.
+- That copying slows with the share that's left of the scarcest reagent.
+- That trials don't repeat each other, and that a trial is the same reaction for every cycle count.
+- Reading the plan, every mean and percentage, printing the tables and the JSON, and the exit codes.
+  A script checks that the example prints what's shown above.
+- That the same plan and seed give the same report, on any number of cores.
 
 Checked at run time: the plan's ranges as it's read, and overflow and indexes as it runs.
