@@ -53,3 +53,15 @@ test meets_share {
   2, 3, 0.666666667 => false
   0, 1, 0.000000001 => false
 }
+
+// Cleanup leaves 111 molecules on average, and 120 or more in about a fifth of trials.
+test "a yield isn't recommended if a harsh cleanup of a huge class seldom leaves it" {
+  plan = Plan {
+    ..plan_of([class("a", 1_000_000_000_000_000_000, 1.0, 0.9999999999999999)]),
+    cycles: [0],
+    required_yield: 120,
+    required_share: 0.5,
+  }
+
+  expect run_study(plan).recommended_cycles is none
+}
