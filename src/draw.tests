@@ -28,6 +28,26 @@ test "a huge binomial draw follows the normal curve" {
   expect_normal(draws, mean, variance: mean * (1.0 - chance))
 }
 
+// A float has digits to spare near 0 and few near 1, so this goes to the last one at both ends.
+test "the rarer outcome of a binomial draw follows the normal curve, whichever it is" {
+  tries = each(1 << 40, 1 << 52, 1 << 58, Int.max_value())
+  rarer = 0.5.powi(each(1, 9, 10, 20, 30, 40, 46, 50, 53))
+  is_success_rarer = each(true, false)
+  mean = F64(tries) * rarer
+  if mean < 1000.0 { return }  // The curve is no guide to so few.
+
+  var rng = random.new(11)
+  draws = List.filled_by(2000, _ => {
+    if is_success_rarer {
+      binomial(edit rng, tries, rarer)
+    } else {
+      tries - binomial(edit rng, tries, 1.0 - rarer)
+    }
+  })
+
+  expect_normal(draws, mean, variance: mean * (1.0 - rarer))
+}
+
 test "a rare event among very many tries follows Poisson's law" {
   var rng = random.new(3)
   expect_chances(
