@@ -9,8 +9,23 @@ pub type Chance = F64 where 0.0 <= it <= 1.0, "must be from 0 to 1"
 // With fewer successes or failures than this to expect, it's quickest to count them one by one.
 const few_to_expect = 24.0
 
+// Floats nearer to 1 than this are too coarse to tell apart the few failures among very many tries.
+const almost_certain = 0.999
+
 // Returns how many of `tries` succeed, if each does so independently with this chance.
 pub fn binomial(edit rng: Rng, tries: Count, chance: F64) -> Count {
+  claim result <= tries
+  claim if result > 0 { chance > 0.0 }
+
+  if chance > almost_certain {
+    tries - count_by_ranks(edit rng, tries, 1.0 - chance)
+  } else {
+    count_by_ranks(edit rng, tries, chance)
+  }
+}
+
+// A binomial draw for a chance that isn't almost certain.
+fn count_by_ranks(edit rng: Rng, tries: Count, chance: F64) -> Count {
   claim result <= tries
   claim if result > 0 { chance > 0.0 }
 
