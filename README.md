@@ -73,9 +73,9 @@ In each cycle, every efficiency is multiplied by the share of the scarcest reage
 | Of start, Of reads | A class's share of the starting molecules, and of the reads |
 
 Molecules are counted and not stored, and reads are traced back through the cycles in bulk, so a
-billion reads take little longer than a thousand. The time grows with classes × trials × the sum of
-the cycle counts: the example takes 0.1 s on four cores, and with 2,000 classes about 80 s. Memory
-grows with classes × trials.
+billion reads take only about four times as long as a thousand. The time grows with classes × trials
+× the sum of the cycle counts: the example takes 0.1 s on four cores, and with 2,000 classes about
+80 s. Memory grows with classes × trials and with classes × cycles, and nothing limits it.
 
 ## What's proved, and what's tested
 
@@ -99,7 +99,9 @@ Proved, for every plan and seed, of any run that finishes:
   reagents couldn't make.
 
 The proofs start from the plan once it's read, and stop at the results before they're printed. They
-say which counts a trial can have, and not how likely each is, or that a run finishes.
+set limits on a trial's counts, and don't say that the counts are right, or that a run finishes. Code
+that copied too little, lost too much in cleanup or missed extra tags would still meet them, so only
+the tests would catch it.
 
 Only tested:
 - That the random draws have the right chances, and so that the yields, duplicates and tags are the
