@@ -89,3 +89,16 @@ test "a tube that could outgrow an Int is refused" {
   expect refusal(`"count": 5`, "\"count\": {most}") == "accepted"
   expect refusal(`"count": 5`, "\"count\": {most + 1}").contains("must total less than 2^63")
 }
+
+test "a quantity of the wrong kind is asked for as a whole number, from its own least" {
+  expect refusal(`"required_yield": 100`, `"required_yield": true`)
+    == `"required_yield": must be a whole number from 0 to 2^63 - 1`
+  expect refusal("899", "[899]")
+    == `"reagents[1].amount": must be a whole number from 0 to 2^63 - 1`
+
+  value = each("true", "[1]", "-1")
+  expect refusal(`"reads": 50`, "\"reads\": {value}")
+    == `"reads": must be a whole number from 1 to 2^63 - 1`
+  expect refusal(`"count": 5`, "\"count\": {value}")
+    == `"classes[1].count": must be a whole number from 1 to 2^63 - 1`
+}
