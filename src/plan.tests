@@ -102,3 +102,82 @@ test "a quantity of the wrong kind is asked for as a whole number, from its own 
   expect refusal(`"count": 5`, "\"count\": {value}")
     == `"classes[1].count": must be a whole number from 1 to 2^63 - 1`
 }
+
+// Every setting that holds a single value, with a value that leaves the others their whole range.
+const settings: List<(Text, Text)> = [
+  ("classes[0].name", `"a"`),
+  ("classes[0].count", "1"),
+  ("classes[0].efficiency", "1"),
+  ("classes[0].cleanup_loss", "0"),
+  ("reagents[0].name", `"primer"`),
+  ("reagents[0].amount", "0"),
+  ("reagents[0].per_copy", "2"),
+  ("tag_miscopy_chance", "0"),
+  ("reads", "1"),
+  ("cycles[0]", "1"),
+  ("required_yield", "1"),
+  ("required_share", "1"),
+  ("trials", "1"),
+  ("seed", "1"),
+]
+
+// Returns why a plan is refused if this setting has this value.
+fn refusal_with(setting: Str, value: Str) -> Text {
+  v = settings.map(((name, usual)) => if name == setting { Text(value) } else { usual })
+  source = """
+    \{"classes": [\{"name": {v[0]}, "count": {v[1]}, "efficiency": {v[2]}, "cleanup_loss": {v[3]}}],
+     "reagents": [\{"name": {v[4]}, "amount": {v[5]}, "per_copy": {v[6]}}],
+     "tag_miscopy_chance": {v[7]}, "reads": {v[8]}, "cycles": [{v[9]}],
+     "required_yield": {v[10]}, "required_share": {v[11]}, "trials": {v[12]}, "seed": {v[13]}}
+    """
+
+  _ = parse(source) catch e { return "{e}" }
+  "accepted"
+}
+
+// Returns what someone might write after reading this advice, with both ends of any range.
+fn values_asked_for(advice: Str) -> List<Text> {
+  most = "{Int.max_value()}"
+  var values = List<Text>()
+  if advice.contains("a string") { values.push(`"word"`) }
+  if advice.contains("number") { values.push("1") }
+  if advice.contains("at least") { values.push(most) }
+  for word in advice.replace("2^63 - 1", most).replace(",", "").words() {
+    if word.to_int() is not none
+        and not advice.contains("more than {word}")
+        and not advice.contains("{word} digits") {
+      values.push(word)
+    }
+  }
+
+  values
+}
+
+fn expect_good_advice(setting: Str, value: Str) {
+  message = refusal_with(setting, value)
+  if message == "accepted" { return }
+
+  (named, advice) = message.cut_text(": ")
+  expect named == json.quote(setting)
+  for asked in values_asked_for(advice else "") {
+    expect (message, asked, refusal_with(setting, asked)) == (message, asked, "accepted")
+  }
+}
+
+test "a refusal names its setting, and what it asks for is accepted" (value: json.Sample) {
+  for (setting, _) in settings { expect_good_advice(setting, value.tree().json()) }
+}
+
+test "so does the refusal of a value that's nearly right" {
+  value =
+    each("-1", "-0", "0", "0.5", "1.0", "2", "1e1", "1e30", "9223372036854775808", `"1"`, `""`)
+  for (setting, _) in settings { expect_good_advice(setting, value) }
+}
+
+test "a quantity may have a point, an exponent or quotes" {
+  value = each("2500", "2500.0", "2.5e3", "25000E-1", `"2500"`, `"2.5e3"`, `"\u00325e2"`)
+  expect parse(sample.replace(`"reads": 50`, "\"reads\": {value}")).reads == 2500
+  expect parse(sample.replace(`"count": 5`, "\"count\": {value}")).classes[1].count == 2500
+  expect parse(sample.replace("899", value)).reagents[1].amount == 2500
+  expect parse(sample.replace("100", value)).required_yield == 2500
+}
