@@ -46,7 +46,22 @@ pub data Plan {
 pub Plan is Json
 
 // Refuses a name that it doesn't know, so that a misspelled setting can't fall back to its default.
-pub fn parse(source: [u8]) -> Plan { json.decode_strict<Plan>(source) }
+pub fn parse(source: [u8]) -> Plan {
+  json.decode_strict<Plan>(source) catch e {
+    if e.cause is not :invalid { fail e }
+    fail json.Error { ..e, reason: advice_for(e.path) else e.reason }
+  }
+}
+
+// Says what a setting must be, where the JSON reader's own words would mislead. That reader takes a
+// Quantity for a string, and doesn't know its range. A path looks like `classes[1].count`.
+fn advice_for(path: Str) -> LogLine? {
+  match path.cut_last('.').1 else path {
+    "count" | "reads" => "must be a whole number from 1 to 2^63 - 1"
+    "amount" | "required_yield" => "must be a whole number from 0 to 2^63 - 1"
+    else => none
+  }
+}
 
 // Returns how many copies can be made before the scarcest reagent runs out.
 pub fn copies_allowed(reagents: Reagents) -> Count {

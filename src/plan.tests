@@ -43,8 +43,8 @@ test "the scarcest reagent sets the number of copies" {
 }
 
 test refusal {
-  `"count": 5`, `"count": 0`       => `"classes[1].count": must be at least 1`
-  `"count": 5`, `"count": 5.5`     => `"classes[1].count": must be a whole number from 0 to 2^63 - 1`
+  `"count": 5`, `"count": 0`       => `"classes[1].count": must be a whole number from 1 to 2^63 - 1`
+  `"count": 5`, `"count": 5.5`     => `"classes[1].count": must be a whole number from 1 to 2^63 - 1`
   "0.6", "1.1"                     => `"classes[1].efficiency": must be from 0 to 1`
   "0.6", `"NaN"`                   => `"classes[1].efficiency": must be from 0 to 1`
   "0.25", "-0.1"                   => `"classes[0].cleanup_loss": must be from 0 to 1`
@@ -56,7 +56,7 @@ test refusal {
   "[2, 4]", "[2, -4]"              => `"cycles[1]": must be at least 0`
   "0.95", "95"                     => `"required_share": must be more than 0 and at most 1`
   `"reads": 50,`, ""               => `"reads": is needed`
-  `"reads": 50`, `"reads": 0`      => `"reads": must be at least 1`
+  `"reads": 50`, `"reads": 0`      => `"reads": must be a whole number from 1 to 2^63 - 1`
   "base", ""                       => `"reagents[1].name": can't be blank`
   "899", "-1"                      => `"reagents[1].amount": must be a whole number from 0 to 2^63 - 1`
   "0.95", "0"                      => `"required_share": must be more than 0 and at most 1`

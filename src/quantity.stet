@@ -8,7 +8,6 @@ pub Quantity is Shown {
 
 pub Quantity is FromText {
   is_number = true
-  misfit = "must be a whole number from 0 to 2^63 - 1"
 
   // This works on the digits, since a float would round a large number.
   fn read(text: Str) -> Quantity? {
