@@ -55,9 +55,12 @@ from 0 to 1. `count`, `amount`, `reads` and `required_yield` are whole, and may 
 | `reagents`: `per_copy` | How many of those units one copy uses | 1 |
 | `tag_miscopy_chance` | The chance that a copy gets a wrong tag, which its own copies inherit | 0 |
 | `reads` | How many different molecules to read. If the yield is less, all are read | |
-| `cycles` | The cycle counts to test | |
+| `cycles` | The cycle counts to test, each from 0 to 100 | |
 | `required_yield`, `required_share` | The molecules needed after cleanup, and in what share of trials | |
-| `trials`, `seed` | How many trials to run for each count, and their seed | 100, 1 |
+| `trials`, `seed` | How many trials to run for each count, at most 100,000, and their seed | 100, 1 |
+
+A plan with a cycle count above 100, or more than 100,000 trials, is refused before anything is
+simulated, with a message that gives the setting and its limit.
 
 In each cycle, every efficiency is multiplied by the share of the scarcest reagent that's left.
 
@@ -75,7 +78,7 @@ In each cycle, every efficiency is multiplied by the share of the scarcest reage
 Molecules are counted and not stored, and reads are traced back through the cycles in bulk, so a
 billion reads take only about four times as long as a thousand. The time grows with classes × trials
 × the sum of the cycle counts: the example takes 0.1 s on four cores, and with 2,000 classes about
-80 s. Memory grows with classes × trials and with classes × cycles, and nothing limits it.
+80 s. Memory grows with classes × trials and with classes × cycles, and classes have no limit.
 
 ## What's proved, and what's tested
 

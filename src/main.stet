@@ -2,8 +2,10 @@
 import cli
 import io
 import ./plan
+import ./reaction
 import ./report
 import ./study
+import ./summary
 
 // Simulates uneven copying of tagged DNA fragments, and recommends a number of cycles.
 data Options {
@@ -17,6 +19,15 @@ Options is cli.Cli { file as "PLAN" }
 const exit_no_recommendation: u8 = 1
 const exit_bad_input: u8 = 2
 const exit_output_lost: u8 = 3
+
+// A plan beyond a limit is never simulated, even for those of its counts that are within it.
+claim before summary.run_trials(simulated, cycles) {
+  simulated.trials <= 100_000
+    and simulated.cycles.has(cycles)
+    and every tested in simulated.cycles { tested <= 100 }
+}
+
+claim never uses reaction.amplify except [summary.run_trials]
 
 fn main() -> u8 {
   options = cli.read<Options>("copycycles") catch e { return cli.report(e) }

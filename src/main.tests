@@ -116,6 +116,34 @@ test "bad input gets a message, no report, and exit code 2" with scenarios {
   })
 }
 
+// Cleanup removes one class and spares the other, and both double if the reagents are full.
+fn two_classes(reagents: Str, cycles: Str, required_yield: Str, trials: Int = 2) -> Text {
+  """
+    \{"classes": [\{"name": "long", "count": 6, "efficiency": 1},
+                 \{"name": "short", "count": 4, "efficiency": 1, "cleanup_loss": 1}],
+     "reagents": [{reagents}], "reads": 1000, "cycles": {cycles},
+     "required_yield": {required_yield}, "required_share": 1, "trials": {trials}}
+    """
+}
+
+const ten_primers = `{"name": "primers", "amount": 10}`
+
+fn refused(why: Str) -> CommandResult {
+  CommandResult { exit_code: 2, stderr: "copycycles: invalid plan: {why}\n" }
+}
+
+test "a mistyped plan is refused with its setting and its limits, and no report" with scenarios {
+  with_tool(() => {
+    command = each("-", "- --json")
+    expect run_command(command, input: two_classes(ten_primers, "[1]", "true"))
+      == refused(`"required_yield": must be a whole number from 0 to 2^63 - 1`)
+    expect run_command(command, input: two_classes(ten_primers, "[12, 101]", "15"))
+      == refused(`"cycles[1]": must be a whole number from 0 to 100, with no point or exponent`)
+    expect run_command(command, input: two_classes(ten_primers, "[1]", "15", trials: 100_001))
+      == refused(`"trials": must be a whole number from 1 to 100000, with no point or exponent`)
+  })
+}
+
 test "a report that can't be written gets exit code 3" with scenarios {
   with_tool(() => {
     process = start_command("plan.json")

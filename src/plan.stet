@@ -3,6 +3,11 @@ import json { Json }
 import ./draw { Chance, Count }
 import ./quantity { Quantity }
 
+const max_cycles = 100
+const max_trials = 100_000
+
+pub type CycleCount = Int where 0 <= it <= max_cycles
+pub type TrialCount = Int where 1 <= it <= max_trials
 pub type Positive = Int where it >= 1
 pub type PositiveQuantity = Quantity where it >= 1
 pub type Name = Text where not it.is_blank(), "can't be blank"
@@ -27,7 +32,8 @@ pub type Reagents = List<Reagent>
   where not it.is_empty(), "must list at least one reagent",
     are_distinct(it.map(reagent => reagent.name)), "must all have different names"
 
-pub type CycleCounts = List<Count> where not it.is_empty(), "must list at least one cycle count"
+pub type CycleCounts = List<CycleCount>
+  where not it.is_empty(), "must list at least one cycle count"
 
 pub data Plan {
   classes: Classes,
@@ -37,7 +43,7 @@ pub data Plan {
   cycles: CycleCounts,
   required_yield: Quantity,
   required_share: Share,
-  trials: Positive = 100,
+  trials: TrialCount = 100,
   seed: Int = 1,
 }
   where is_countable(classes, reagents),
@@ -54,11 +60,15 @@ pub fn parse(source: [u8]) -> Plan {
 }
 
 // Says what a setting must be, where the JSON reader's own words would mislead. That reader takes a
-// Quantity for a string, and doesn't know its range. A path looks like `classes[1].count`.
+// Quantity for a string and doesn't know its range, and it refuses 1e6 or twenty digits without
+// giving the limit. A path looks like `classes[1].count`.
 fn advice_for(path: Str) -> LogLine? {
   match path.cut_last('.').1 else path {
     "count" | "reads" => "must be a whole number from 1 to 2^63 - 1"
     "amount" | "required_yield" => "must be a whole number from 0 to 2^63 - 1"
+    "trials" => "must be a whole number from 1 to {max_trials}, with no point or exponent"
+    _ if path.starts_with("cycles[") =>
+      "must be a whole number from 0 to {max_cycles}, with no point or exponent"
     else => none
   }
 }

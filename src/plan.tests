@@ -53,7 +53,7 @@ test refusal {
   "base", "primer"                 => `"reagents": must all have different names`
   `"per_copy": 3`, `"per_copy": 0` => `"reagents[1].per_copy": must be at least 1`
   "[2, 4]", "[]"                   => `"cycles": must list at least one cycle count`
-  "[2, 4]", "[2, -4]"              => `"cycles[1]": must be at least 0`
+  "[2, 4]", "4"                    => `"cycles": must be a list`
   "0.95", "95"                     => `"required_share": must be more than 0 and at most 1`
   `"reads": 50,`, ""               => `"reads": is needed`
   `"reads": 50`, `"reads": 0`      => `"reads": must be a whole number from 1 to 2^63 - 1`
@@ -67,10 +67,24 @@ test refusal {
 fn refusal_of_added(setting: Str) -> Text { refusal(`"reads": 50`, `"reads": 50, ` + setting) }
 
 test refusal_of_added {
-  `"trials": 0`               => `"trials": must be at least 1`
   `"trials": 1`               => "accepted"
+  `"trials": 100000`          => "accepted"
   `"tag_miscopy_chance": 1.5` => `"tag_miscopy_chance": must be from 0 to 1`
   `"reads": 60`               => `"reads": appears twice`
+}
+
+test "a cycle count is from 0 to 100, and the refusal says so however it's written" {
+  expect parse(sample.replace("[2, 4]", "[100, 0]")).cycles == [100, 0]
+
+  count = each("-4", "101", "141618", "1e7", "101.0", "1012141618202428323640")
+  expect refusal("[2, 4]", "[2, {count}, 4]")
+    == `"cycles[1]": must be a whole number from 0 to 100, with no point or exponent`
+}
+
+test "trials are from 1 to 100,000, and the refusal says so however they're written" {
+  trials = each("0", "100001", "1e6", "100001.0", "9223372036854775807", "9223372036854775808")
+  expect refusal_of_added("\"trials\": {trials}")
+    == `"trials": must be a whole number from 1 to 100000, with no point or exponent`
 }
 
 test "a plan needs a class and a reagent" {

@@ -1,6 +1,6 @@
 // Tries every cycle count in a plan, and recommends one.
 import ./draw { Count }
-import ./plan { Plan, Share }
+import ./plan { CycleCount, Plan, Share }
 import ./summary { Summary, run_trials, successes }
 import ./trial { reagents_cover }
 
@@ -53,14 +53,14 @@ pub fn run_study(plan: Plan) -> Study uses nothing {
 }
 
 // Returns each count once, fewest first.
-fn in_order(counts: [Count]) -> List<Count> {
+fn in_order(counts: [CycleCount]) -> List<CycleCount> {
   claim every count in counts { result.has(count) }
   claim every count in result { counts.has(count) }
   claim every i in 0..result.size {
     every j in 0..i { result[j] < result[i] }
   }
 
-  var ordered: List<Count> = counts.sorted()
+  var ordered: List<CycleCount> = counts.sorted()
   ordered.dedup()
   ordered
 }

@@ -2,7 +2,7 @@ import ./plans { class, plan_of }
 import ./quantity { Quantity }
 
 // Ten molecules double in every cycle.
-fn recommendation(take cycles: List<Count>, required_yield: Int) -> Int? {
+fn recommendation(take cycles: List<CycleCount>, required_yield: Int) -> Int? {
   plan = Plan {
     ..plan_of([class("a", 10, 1.0)]),
     cycles,

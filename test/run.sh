@@ -35,8 +35,29 @@ plan 1e16 | "$PROGRAM" - > short || code=$?
 test "$code" = 1
 grep -q 'the reagents run out at 1,000,001,000,000,000 molecules' short
 
-# No machine has the memory for this many trials.
+# Too many trials are refused at once.
 code=0
 sed 's/"trials": 40/"trials": 9223372036854775807/' plan.json | "$PROGRAM" - > none 2> why || code=$?
-test "$code" = 102
+test "$code" = 2
 test ! -s none
+grep -q '"trials": must be a whole number from 1 to 100000' why
+
+# Both limits are themselves allowed.
+"$PROGRAM" - > at_limits <<'END'
+{"classes": [{"name": "inert", "count": 5, "efficiency": 0}],
+ "reagents": [{"name": "primers", "amount": 10}], "reads": 1000, "cycles": [100],
+ "required_yield": 5, "required_share": 1, "trials": 100000}
+END
+diff - at_limits <<'END'
+Means of 100,000 trials, with seed 1:
+
+Cycles  Yield      Enough in  Reads  Duplicates  Dup. rate  Lost classes  Extra tags
+   100   5.00  100000/100000   5.00           0       0.0%             0           0
+
+Classes after 100 cycles:
+
+Class  Yield  Of start  Of reads  Dup. rate   Lost in
+inert   5.00    100.0%    100.0%       0.0%  0/100000
+
+Recommended: 100 cycles, the fewest tested that reach a yield of 5 in 100% of trials.
+END
