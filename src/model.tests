@@ -20,6 +20,7 @@ pub fn model_trial(edit rng: Rng, plan: Plan, cycles: Int) -> List<Outcome> {
     origins = Set.of(reads.map(molecule => molecule.origin))
     tags = Set.of(reads.map(molecule => molecule.tag))
     Outcome {
+      before_cleanup: tube.count(molecule => molecule.class == class),
       yield: kept.count(molecule => molecule.class == class),
       reads: reads.size,
       molecules_read: origins.size,

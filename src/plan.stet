@@ -73,6 +73,8 @@ fn advice_for(path: Str) -> LogLine? {
   }
 }
 
+pub fn starting_molecules(plan: Plan) -> Int { plan.classes.sum(class => Int(class.count)) }
+
 // Returns how many copies can be made before the scarcest reagent runs out.
 pub fn copies_allowed(reagents: Reagents) -> Count {
   claim every reagent in reagents { result * reagent.per_copy <= Int(reagent.amount) }

@@ -40,6 +40,8 @@ pub fn amplify(edit rng: Rng, plan: Plan, cycles: Count) -> List<Growth> {
     copies_made(result) * reagent.per_copy <= Int(reagent.amount)
   }
 
+  claim copies_made(result) <= copies_allowed(plan.reagents)
+
   allowed = copies_allowed(plan.reagents)
   var tube = plan.classes.map(class => Growth.new(Int(class.count))), left: Count = allowed
   for _ in 0..cycles {
@@ -58,7 +60,7 @@ pub fn amplify(edit rng: Rng, plan: Plan, cycles: Count) -> List<Growth> {
   tube
 }
 
-spec fn copies_made(tube: [Growth]) -> Int {
+pub spec fn copies_made(tube: [Growth]) -> Int {
   tube.sum(growth => growth.latest() - growth.starting())
 }
 

@@ -1,7 +1,7 @@
 // Writes a study as tables for a person, or as JSON for a program.
 import json { Json }
 import unicode { Align }
-import ./plan { Plan, copies_allowed }
+import ./plan { Plan, copies_allowed, starting_molecules }
 import ./study { Study }
 import ./summary { Summary }
 
@@ -86,8 +86,6 @@ fn goal(plan: Plan) -> Text {
   percent = (plan.required_share * 100).text().without_trailing_zeros()
   "a yield of {Int(plan.required_yield).with_commas()} in {percent}% of trials"
 }
-
-fn starting_molecules(plan: Plan) -> Int { plan.classes.sum(class => Int(class.count)) }
 
 // Something that happened in any trial is never shown as 0.
 fn format_mean(mean: F64) -> Text {

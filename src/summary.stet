@@ -1,13 +1,17 @@
 // Sums up the trials of one cycle count.
+import json { Json }
 import parallel
 import ./draw { Count }
-import ./plan { Plan }
+import ./plan { Plan, copies_allowed, starting_molecules }
 import ./trial { Outcome, reagents_cover, run_trial }
 
 // An Outcome's counts, averaged over the trials.
 pub data Means { yield: F64, reads: F64, molecules_read: F64, duplicates: F64, extra_tags: F64 }
 
 pub data ClassSummary { name: Text, mean: Means, trials_lost: Count }
+
+// The molecules of every class in every trial, which may be more than an Int can count.
+pub data Balance { starting: i128 = 0, copies: i128 = 0, removed: i128 = 0 }
 
 pub data Summary {
   cycles: Count,
@@ -17,7 +21,10 @@ pub data Summary {
   mean: Means,
   mean_lost_classes: F64,
   classes: List<ClassSummary>,
+  balance: Balance = Balance {},
 }
+
+pub Summary is Json { skip balance }
 
 // Each trial has its own random numbers, so the number of cores doesn't change the result.
 pub fn run_trials(plan: Plan, cycles: Count) -> Summary {
@@ -45,11 +52,26 @@ pub fn run_trials(plan: Plan, cycles: Count) -> Summary {
       and result.classes[i].trials_lost == losses(plan, cycles, i)
   }
 
-  summarize(
-    plan,
-    cycles,
-    parallel.filled_by(plan.trials, number => run_trial(plan, number, cycles)),
+  // The starting molecules plus the copies, less those that cleanup removed, are the yield.
+  claim result.balance.starting == plan.trials * plan.classes.sum(class => Int(class.count))
+  claim result.balance.starting + result.balance.copies == range_list(0, plan.trials)
+    .sum(number => run_trial(plan, number, cycles).sum(each => each.before_cleanup))
+  claim result.balance.starting + result.balance.copies - result.balance.removed
+    == range_list(0, plan.trials)
+      .sum(number => run_trial(plan, number, cycles).sum(each => each.yield))
+
+  // The copies never leave a reagent with less than nothing, or with more than there was.
+  claim 0 <= result.balance.copies <= copies_allowed(plan.reagents) * plan.trials
+
+  trials = parallel.filled_by(plan.trials, number => run_trial(plan, number, cycles))
+  spec starting = plan.classes.sum(class => Int(class.count))
+  proof sum_bounds(
+    trials,
+    outcomes => outcomes.sum(each => each.before_cleanup),
+    starting,
+    starting + copies_allowed(plan.reagents),
   )
+  summarize(plan, cycles, trials)
 }
 
 // How many of the plan's trials reach its required yield with this many cycles.
@@ -71,6 +93,7 @@ fn summarize(plan: Plan, cycles: Count, trials: [List<Outcome>]) -> Summary {
   claim result.trials_reaching_yield
     == trials.count(outcomes => outcomes.sum(each => each.yield) >= Int(plan.required_yield))
 
+  claim (result.trials_reaching_yield > 0) == (result.highest_yield >= Int(plan.required_yield))
   claim every outcomes in trials {
     result.lowest_yield <= outcomes.sum(each => each.yield) <= result.highest_yield
   }
@@ -83,6 +106,12 @@ fn summarize(plan: Plan, cycles: Count, trials: [List<Outcome>]) -> Summary {
       and result.classes[i].trials_lost
         == trials.count(outcomes => outcomes.get(i) is some(outcome) and outcome.reads == 0)
   }
+
+  claim result.balance.starting == trials.size * plan.classes.sum(class => Int(class.count))
+  claim result.balance.starting + result.balance.copies
+    == trials.sum(outcomes => outcomes.sum(each => each.before_cleanup))
+  claim result.balance.starting + result.balance.copies - result.balance.removed
+    == trials.sum(outcomes => outcomes.sum(each => each.yield))
 
   totals = trials.map(total_of)
   yields = totals.map(total => total.yield)
@@ -103,11 +132,24 @@ fn summarize(plan: Plan, cycles: Count, trials: [List<Outcome>]) -> Summary {
     mean: means_of(totals),
     mean_lost_classes: F64(classes.sum(class => class.trials_lost)) / F64(trials.size),
     classes,
+    balance: balance_of(plan, totals),
+  }
+}
+
+// `totals` has an item for each trial.
+fn balance_of(plan: Plan, totals: [Outcome]) -> Balance {
+  starting = i128(starting_molecules(plan)) * totals.size
+  before_cleanup = sum_of(totals, total => total.before_cleanup)
+  Balance {
+    starting,
+    copies: before_cleanup - starting,
+    removed: before_cleanup - sum_of(totals, total => total.yield),
   }
 }
 
 fn total_of(outcomes: [Outcome]) -> Outcome {
   Outcome {
+    before_cleanup: outcomes.sum(each => each.before_cleanup),
     yield: outcomes.sum(each => each.yield),
     reads: outcomes.sum(each => each.reads),
     molecules_read: outcomes.sum(each => each.molecules_read),
@@ -126,9 +168,15 @@ fn means_of(outcomes: [Outcome]) -> Means {
   }
 }
 
-// One trial's count fits in an Int, but the sum over all the trials may not.
 fn mean_of(outcomes: [Outcome], count: fn(Outcome) -> Int) -> F64 {
+  F64(sum_of(outcomes, count)) / F64(outcomes.size)
+}
+
+// One trial's count fits in an Int, but the sum over all the trials may not.
+fn sum_of(outcomes: [Outcome], count: fn(Outcome) -> Int) -> i128 {
+  claim result == outcomes.sum(count)
+
   var sum: i128 = 0
   for outcome in outcomes { sum += count(outcome) }
-  F64(sum) / F64(outcomes.size)
+  sum
 }

@@ -1,15 +1,45 @@
+import random
 import ./plans { class, plan_of }
+import ./reaction { amplify }
 
 test "a summary totals the classes and averages the trials" {
   plan = Plan { ..plan_of([class("a", 9, 0.5), class("b", 9, 0.5)]), required_yield: 30 }
   trials: List<List<Outcome>> = [
     [
-      Outcome { yield: 20, reads: 7, molecules_read: 4, duplicates: 3, extra_tags: 1 },
-      Outcome { yield: 10, reads: 3, molecules_read: 2, duplicates: 1, extra_tags: 1 },
+      Outcome {
+        before_cleanup: 22,
+        yield: 20,
+        reads: 7,
+        molecules_read: 4,
+        duplicates: 3,
+        extra_tags: 1,
+      },
+      Outcome {
+        before_cleanup: 11,
+        yield: 10,
+        reads: 3,
+        molecules_read: 2,
+        duplicates: 1,
+        extra_tags: 1,
+      },
     ],
     [
-      Outcome { yield: 24, reads: 10, molecules_read: 8, duplicates: 2, extra_tags: 0 },
-      Outcome { yield: 5, reads: 0, molecules_read: 0, duplicates: 0, extra_tags: 0 },
+      Outcome {
+        before_cleanup: 24,
+        yield: 24,
+        reads: 10,
+        molecules_read: 8,
+        duplicates: 2,
+        extra_tags: 0,
+      },
+      Outcome {
+        before_cleanup: 12,
+        yield: 5,
+        reads: 0,
+        molecules_read: 0,
+        duplicates: 0,
+        extra_tags: 0,
+      },
     ],
   ]
   expect summarize(plan, 2, trials) == Summary {
@@ -43,6 +73,7 @@ test "a summary totals the classes and averages the trials" {
         trials_lost: 1,
       },
     ],
+    balance: Balance { starting: 36, copies: 33, removed: 10 },
   }
 }
 
@@ -68,4 +99,30 @@ test "every class that a trial loses is counted" {
 test "the largest yields can be averaged" {
   plan = plan_of([class("a", Int.max_value(), 1.0)], copies: 0)
   expect run_trials(plan, 1).mean.yield == F64(Int.max_value())
+}
+
+test "the balance can be more than an Int holds" {
+  plan = plan_of([class("a", 1 << 61, 1.0, 1.0)], copies: 1 << 61)
+  all = i128(1 << 61) * 100
+  expect run_trials(plan, 1).balance == Balance { starting: all, copies: all, removed: 2 * all }
+}
+
+test "the balance has the copies of the trials' own reactions, and leads to the mean yield" (
+  seed: Int,
+) {
+  plan = Plan {
+    ..plan_of([class("a", 7, 0.8, 0.3), class("b", 4, 0.4, 0.6)], copies: 90),
+    trials: 8,
+    seed,
+  }
+
+  var copies = 0
+  for number in 0..8 {
+    var rng = random.stream(seed, number)
+    copies += amplify(edit rng, plan, 4).sum(growth => growth.latest() - growth.starting())
+  }
+
+  summary = run_trials(plan, 4)
+  expect summary.balance.starting == 88 and summary.balance.copies == copies
+  expect F64(88 + copies - summary.balance.removed) / 8.0 == summary.mean.yield
 }

@@ -2,12 +2,13 @@
 import random { Rng }
 import ./ancestry { trace_reads }
 import ./draw { Count }
-import ./plan { Plan }
+import ./plan { Plan, copies_allowed }
 import ./reaction { Growth }
 
 // What became of one class.
 pub data Outcome {
-  yield: Count,  // the molecules that cleanup left
+  before_cleanup: Count,  // the starting molecules and their copies
+  yield: Count,           // the molecules that cleanup left
   reads: Count,
   molecules_read: Count,  // the starting molecules that have a read
   duplicates: Count,
@@ -32,6 +33,12 @@ pub fn run_trial(plan: Plan, number: Int, cycles: Count) -> List<Outcome> uses n
   claim result.sum(each => each.reads) == min(Int(plan.reads), result.sum(each => each.yield))
   claim reagents_cover(plan, result.sum(each => each.yield))
 
+  // Cleanup starts from the starting molecules, and no more copies than the reagents allow.
+  claim every each in result { each.yield <= each.before_cleanup }
+  claim 0
+    <= result.sum(each => each.before_cleanup) - plan.classes.sum(class => Int(class.count))
+    <= copies_allowed(plan.reagents)
+
   // Nothing happens that the plan rules out.
   claim every i in 0..result.size {
     if plan.classes[i].cleanup_loss == 0.0 { result[i].yield >= Int(plan.classes[i].count) }
@@ -49,7 +56,11 @@ pub fn run_trial(plan: Plan, number: Int, cycles: Count) -> List<Outcome> uses n
 
   var rng = random.stream(plan.seed, number)
   tube = reaction.amplify(edit rng, plan, cycles)
-  clean_up_and_read(edit rng, plan, tube)
+  outcomes = clean_up_and_read(edit rng, plan, tube)
+  prove outcomes.sum(each => each.before_cleanup) - plan.classes.sum(class => Int(class.count))
+    == reaction.copies_made(tube)
+  prove outcomes.sum(each => each.yield) <= outcomes.sum(each => each.before_cleanup)
+  outcomes
 }
 
 // Whether every reagent is enough to make this yield from the plan's starting molecules.
@@ -69,6 +80,7 @@ fn clean_up_and_read(edit rng: Rng, plan: Plan, tube: [Growth]) -> List<Outcome>
   require tube.size == plan.classes.size
   claim result.size == tube.size
   claim every i in 0..tube.size { result[i].reads <= result[i].yield <= tube[i].latest() }
+  claim every i in 0..tube.size { result[i].before_cleanup == tube[i].latest() }
   claim every i in 0..tube.size { traces_back(result[i], tube[i].starting()) }
   claim result.sum(each => each.reads) == min(Int(plan.reads), result.sum(each => each.yield))
   claim every i in 0..tube.size {
@@ -97,6 +109,7 @@ fn clean_up_and_read(edit rng: Rng, plan: Plan, tube: [Growth]) -> List<Outcome>
   for i, growth in tube {
     traced = trace_reads(edit rng, growth, reads[i], plan.tag_miscopy_chance)
     outcomes.push(Outcome {
+      before_cleanup: growth.latest(),
       yield: kept[i],
       reads: reads[i],
       molecules_read: traced.molecules,

@@ -58,6 +58,7 @@ test "trials are distributed as if every molecule were followed" {
   real = List.filled_by(5000, number => run_trial(plan, number, plan.cycles[0]))
   modeled = List.filled_by(5000, _ => model_trial(edit rng, plan, plan.cycles[0]))
   for i in 0..plan.classes.size {
+    expect_alike(real.map(t => t[i].before_cleanup), modeled.map(t => t[i].before_cleanup))
     expect_alike(real.map(t => t[i].yield), modeled.map(t => t[i].yield))
     expect_alike(real.map(t => t[i].reads), modeled.map(t => t[i].reads))
     expect_alike(real.map(t => t[i].molecules_read), modeled.map(t => t[i].molecules_read))
@@ -69,8 +70,22 @@ test "trials are distributed as if every molecule were followed" {
 test "a class that cleanup removes is lost" {
   outcomes = run_trial(plan_of([class("kept", 2, 1.0), class("gone", 2, 1.0, 1.0)]), 0, 3)
   expect outcomes == [
-    Outcome { yield: 16, reads: 16, molecules_read: 2, duplicates: 14, extra_tags: 0 },
-    Outcome { yield: 0, reads: 0, molecules_read: 0, duplicates: 0, extra_tags: 0 },
+    Outcome {
+      before_cleanup: 16,
+      yield: 16,
+      reads: 16,
+      molecules_read: 2,
+      duplicates: 14,
+      extra_tags: 0,
+    },
+    Outcome {
+      before_cleanup: 16,
+      yield: 0,
+      reads: 0,
+      molecules_read: 0,
+      duplicates: 0,
+      extra_tags: 0,
+    },
   ]
   expect outcomes.map(Outcome.is_lost) == [false, true]
 }
