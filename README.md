@@ -75,6 +75,19 @@ In each cycle, every efficiency is multiplied by the share of the scarcest reage
 | Extra tags | False extra tags: the different tags in the reads, beyond one for each starting molecule read |
 | Of start, Of reads | A class's share of the starting molecules, and of the reads |
 
+With no recommendation, the report ends by saying what holds the yield back. If the reagents couldn't
+give it even with no cleanup loss, that's "More cycles can't help". Otherwise it's a line about the
+most cycles tested, such as this one for the example with a required yield of 9e11:
+
+```text
+After 28 cycles, the scarcest reagent (nucleotides) has <0.1% left, and cleanup loses 30.9% of the molecules.
+```
+
+The scarcest reagent is the one with the least `amount` divided by `per_copy`. What's left is its
+mean units left over the trials, as a share of its `amount`. The loss is the molecules that cleanup
+removed, as a share of those there were before it, over all classes and trials. If there's plenty of
+the reagent left, try more cycles. If there's little, add more of it, or improve the cleanup.
+
 Molecules are counted and not stored, and reads are traced back through the cycles in bulk, so a
 billion reads take only about four times as long as a thousand. The time grows with classes × trials
 × the sum of the cycle counts: the example takes 0.1 s on four cores, and with 2,000 classes about

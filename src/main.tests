@@ -144,6 +144,60 @@ test "a mistyped plan is refused with its setting and its limits, and no report"
   })
 }
 
+// Returns the report's last two lines.
+fn shortfall(reagents: Str, cycles: Str, required_yield: Str) -> Text {
+  result = run_command("-", input: two_classes(reagents, cycles, required_yield))
+  expect result.exit_code == 1 and result.stderr == ""
+  result.stdout.lines().last_items(2).join("\n")
+}
+
+test "a shortfall ends with what's left of the scarcest reagent, and what cleanup loses"
+    with scenarios {
+  with_tool(() => {
+    expect run_command("-", input: two_classes(ten_primers, "[3]", "15")) == CommandResult {
+      exit_code: 1,
+      stdout: """
+        Means of 2 trials, with seed 1:
+
+        Cycles  Yield  Enough in  Reads  Duplicates  Dup. rate  Lost classes  Extra tags
+             3  12.00        0/2  12.00        6.00      50.0%          1.00           0
+
+        Classes after 3 cycles:
+
+        Class  Yield  Of start  Of reads  Dup. rate  Lost in
+        long   12.00     60.0%    100.0%      50.0%      0/2
+        short      0     40.0%      0.0%          -      2/2
+
+        No recommendation: no tested count reaches a yield of 15 in 100% of trials.
+        After 3 cycles, the scarcest reagent (primers) has 0.0% left, and cleanup loses 40.0% of the molecules.
+
+        """,
+    }
+
+    tied = `{"name": "primers", "amount": 100}, {"name": "nucleotides", "amount": 1000, "per_copy": 25}, `
+      + `{"name": "buffer", "amount": 40}`
+    expect shortfall(tied, "[1, 0]", "15") == """
+      No recommendation: no tested count reaches a yield of 15 in 100% of trials.
+      After 1 cycle, the scarcest reagent (nucleotides) has 75.0% left, and cleanup loses 40.0% of the molecules.
+      """
+
+    no_enzyme = `{"name": "primers", "amount": 50}, {"name": "enzyme", "amount": 0}`
+    expect shortfall(no_enzyme, "[1]", "8") == """
+      No recommendation: no tested count reaches a yield of 8 in 100% of trials.
+      After 1 cycle, the scarcest reagent (enzyme) has 0.0% left, and cleanup loses 40.0% of the molecules.
+      """
+  })
+}
+
+test "a shortfall that more cycles can't help says only that" with scenarios {
+  with_tool(() => {
+    expect shortfall(ten_primers, "[1]", "21") == """
+      No recommendation: no tested count reaches a yield of 21 in 100% of trials.
+      More cycles can't help: the reagents run out at 20 molecules.
+      """
+  })
+}
+
 test "a report that can't be written gets exit code 3" with scenarios {
   with_tool(() => {
     process = start_command("plan.json")

@@ -86,6 +86,31 @@ pub fn copies_allowed(reagents: Reagents) -> Count {
 
 fn Reagent.copies(self) -> Count { Int(@amount) / @per_copy }
 
+// Returns the reagent with the least `amount` divided by `per_copy`, not rounded to whole copies.
+pub fn scarcest_reagent(reagents: Reagents) -> Reagent {
+  claim every other in reagents {
+    Int(result.amount) * other.per_copy <= Int(other.amount) * result.per_copy
+  }
+
+  // A tie goes to the first.
+  claim any at in 0..reagents.size {
+    reagents[at] == result and every earlier in reagents[..at] {
+      Int(result.amount) * earlier.per_copy < Int(earlier.amount) * result.per_copy
+    }
+  }
+
+  var scarcest = 0
+  for at, reagent in reagents {
+    if reagent.is_scarcer_than(reagents[scarcest]) { scarcest = at }
+  }
+
+  reagents[scarcest]
+}
+
+fn Reagent.is_scarcer_than(self, other: Reagent) -> Bool {
+  i128(Int(@amount)) * other.per_copy < i128(Int(other.amount)) * @per_copy
+}
+
 // Whether the tube's total fits in an Int even once the reagents are all used.
 fn is_countable(classes: [Class], reagents: Reagents) -> Bool {
   var total: Int = copies_allowed(reagents)

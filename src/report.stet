@@ -1,7 +1,8 @@
 // Writes a study as tables for a person, or as JSON for a program.
 import json { Json }
+import printf
 import unicode { Align }
-import ./plan { Plan, copies_allowed, starting_molecules }
+import ./plan { Plan, copies_allowed, scarcest_reagent, starting_molecules }
 import ./study { Study }
 import ./summary { Summary }
 
@@ -28,7 +29,11 @@ pub fn as_text(plan: Plan, study: Study) -> Text {
     cycles_table(plan, study.summaries),
     "Classes after {detailed.cycles.with_noun("cycle")}:\n",
     classes_table(plan, detailed),
-    if recommended is some(summary) { recommendation(plan, summary) } else { shortfall(plan) },
+    if recommended is some(summary) {
+      recommendation(plan, summary)
+    } else {
+      shortfall(plan, detailed)
+    },
   ].join("\n")
 }
 
@@ -75,11 +80,26 @@ fn recommendation(plan: Plan, summary: Summary) -> Text {
   "Recommended: {summary.cycles.with_noun("cycle")}, the fewest tested that reach {goal(plan)}.\n"
 }
 
-fn shortfall(plan: Plan) -> Text {
+fn shortfall(plan: Plan, most_cycles: Summary) -> Text {
   verdict = "No recommendation: no tested count reaches {goal(plan)}.\n"
   most = starting_molecules(plan) + copies_allowed(plan.reagents)
-  if most >= Int(plan.required_yield) { return verdict }
+  if most >= Int(plan.required_yield) { return verdict + what_limits(plan, most_cycles) }
   verdict + "More cycles can't help: the reagents run out at {most.with_noun("molecule")}.\n"
+}
+
+// Says how far the reagents and the cleanup hold the yield back.
+fn what_limits(plan: Plan, summary: Summary) -> Text {
+  balance = summary.balance
+  reagent = scarcest_reagent(plan.reagents)
+
+  // Subtracting as floats would lose the last few units of a large amount.
+  supplied = i128(Int(reagent.amount)) * plan.trials
+  unused = supplied - balance.copies * reagent.per_copy
+  left = if supplied == 0 { "0.0%" } else { format_percent(F64(unused), F64(supplied)) }
+  loss = format_percent(F64(balance.removed), F64(balance.starting + balance.copies))
+  name = printf.replace_control_chars(reagent.name)
+  "After {summary.cycles.with_noun("cycle")}, the scarcest reagent ({name}) has {left} left, "
+    + "and cleanup loses {loss} of the molecules.\n"
 }
 
 fn goal(plan: Plan) -> Text {

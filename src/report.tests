@@ -2,7 +2,8 @@ import ./draw { Chance }
 import ./plans { class, plan_of, reagent }
 import ./quantity { Quantity }
 import ./study { run_study }
-import ./summary { ClassSummary, Means }
+import ./summary { Balance, ClassSummary, Means }
+import ./trial { run_trial }
 
 // Nothing in this plan is left to chance.
 fn report_for(required_yield: Int) -> Text {
@@ -44,6 +45,8 @@ test "with no recommendation, the classes are those of the most cycles" {
   expect report.contains("Classes after 2 cycles:")
   expect report.ends_with(
     "\nNo recommendation: no tested count reaches a yield of 1,201 in 97.5% of trials.\n"
+      + "After 2 cycles, the scarcest reagent (primer) has 100.0% left, "
+      + "and cleanup loses 7.7% of the molecules.\n"
   )
 }
 
@@ -64,9 +67,95 @@ test "it's the scarcest of several reagents that puts the yield out of reach" {
   expect as_text(plan, run_study(plan)).ends_with("the reagents run out at 14 molecules.\n")
 }
 
+fn last_line(plan: Plan) -> Text {
+  as_text(plan, run_study(plan)).lines().last() else panic("a report has lines")
+}
+
+// One cycle copies every molecule that the reagent allows, and then cleanup removes them all.
+fn share_left(count: Int, amount: Int, per_copy: Int) -> Text {
+  plan = Plan {
+    ..plan_of([class("a", count, 1.0, 1.0)]),
+    reagents: [reagent("base", amount, per_copy)],
+  }
+
+  last_line(plan)
+    .trim_prefix("After 1 cycle, the scarcest reagent (base) has ")
+    .trim_suffix(" left, and cleanup loses 100.0% of the molecules.")
+}
+
+test share_left {
+  5, 0, 1                     => "0.0%"
+  5, 5, 1                     => "0.0%"
+  5, 3, 4                     => "100.0%"
+  5, 11, 4                    => "27.3%"
+  999, 1000, 1                => "0.1%"
+  1000, 1001, 1               => "<0.1%"
+  1 << 61, 1 << 61, 1         => "0.0%"
+  1 << 61, (1 << 61) + 1, 1   => "<0.1%"
+  1, Int.max_value(), 1 << 62 => "50.0%"
+}
+
+// Cleanup removes all of one class, and none of another that's doubled first.
+fn share_removed(spared: Int, removed: Int) -> Text {
+  plan = Plan {
+    ..plan_of([class("spared", spared, 1.0), class("removed", removed, 0.0, 1.0)], copies: spared),
+    required_yield: Quantity(2 * spared + 1),
+  }
+
+  last_line(plan)
+    .trim_prefix("After 1 cycle, the scarcest reagent (primer) has 0.0% left, and cleanup loses ")
+    .trim_suffix(" of the molecules.")
+}
+
+test share_removed {
+  1, 1             => "33.3%"
+  1 << 61, 1       => "<0.1%"
+  1 << 60, 1 << 61 => "50.0%"
+}
+
+test "a shortfall with no cycles and no cleanup loss is explained too" {
+  expect last_line(Plan { ..plan_of([class("a", 5, 0.5)]), cycles: [0], required_yield: 6 })
+    == "After 0 cycles, the scarcest reagent (primer) has 100.0% left, and cleanup loses 0.0% of the molecules."
+}
+
+// These trials differ so much that the mean of each one's own share would be another number.
+test "the shortfall's shares are those of all the trials of the most cycles together" (seed: Int) {
+  plan = Plan {
+    ..plan_of([class("a", 1, 0.5), class("b", 2, 0.2, 0.8)]),
+    reagents: [reagent("primer", 90, 1), reagent("base", 290, 7)],
+    cycles: [5, 2],
+    required_yield: 44,
+    trials: 7,
+    seed,
+  }
+
+  outcomes = List.filled_by(7, number => run_trial(plan, number, 5))
+  before = outcomes.sum(trial => trial.sum(each => each.before_cleanup))
+  after = outcomes.sum(trial => trial.sum(each => each.yield))
+  left = format_percent(F64(7 * 290 - (before - 7 * 3) * 7), F64(7 * 290))
+  loss = format_percent(F64(before - after), F64(before))
+  expect last_line(plan)
+    == "After 5 cycles, the scarcest reagent (base) has {left} left, and cleanup loses {loss} of the molecules."
+}
+
+test "a reagent's name can't add a line to the report" {
+  plan = Plan {
+    ..plan_of([class("a", 1, 0.5, 1.0)]),
+    reagents: [reagent("5′ primer\nRecommended: 9 cycles", 0, 1)],
+  }
+
+  expect last_line(plan)
+    .starts_with("After 1 cycle, the scarcest reagent (5′ primer\u{FFFD}Recommended: 9 cycles) has")
+}
+
 // No two numbers here are the same, so one can't be printed in another's place.
 fn made_up_study() -> (Plan, Study) {
-  plan = Plan { ..plan_of([class("a", 30, 0.5), class("b", 10, 0.5)]), trials: 8, seed: -9 }
+  plan = Plan {
+    ..plan_of([class("a", 30, 0.5), class("b", 10, 0.5)], copies: 150),
+    trials: 8,
+    seed: -9,
+  }
+
   a = Means { yield: 70.5, reads: 40.0, molecules_read: 24.0, duplicates: 16.0, extra_tags: 1.5 }
   b = Means { yield: 20.25, reads: 10.0, molecules_read: 7.5, duplicates: 2.5, extra_tags: 0.25 }
   summary = Summary {
@@ -86,6 +175,7 @@ fn made_up_study() -> (Plan, Study) {
       ClassSummary { name: "a", mean: a, trials_lost: 1 },
       ClassSummary { name: "b", mean: b, trials_lost: 4 },
     ],
+    balance: Balance { starting: 320, copies: 648, removed: 242 },
   }
 
   (plan, Study { summaries: [summary], recommended_cycles: none })
@@ -106,6 +196,7 @@ test "each number is in its own column" {
     b      20.25     25.0%     20.0%      25.0%      4/8
 
     No recommendation: no tested count reaches a yield of 1 in 100% of trials.
+    After 3 cycles, the scarcest reagent (primer) has 46.0% left, and cleanup loses 25.0% of the molecules.
 
     """
 }

@@ -16,3 +16,9 @@ test "$(sed 1d reseeded)" != "$(sed 1d printed)"
 
 "$PROGRAM" "$example" --json > json
 grep -q '^  "recommended_cycles": 16,$' json
+
+# The README's shortfall.
+code=0
+sed 's/"required_yield": 2e10/"required_yield": 9e11/' "$example" | "$PROGRAM" - > short || code=$?
+test "$code" = 1
+test "$(tail -n 1 short)" = "$(grep '^After 28 cycles' "$project/README.md")"
