@@ -113,6 +113,11 @@ Proved, for every plan and seed, of any run that finishes:
 - The recommendation is the fewest tested cycles whose trials reach the required yield in the
   required share. There's none only if no tested count does, and never one for a yield that the
   reagents couldn't make.
+- A plan with a cycle count above 100, or more than 100,000 trials, is never simulated.
+- The counts behind a shortfall's line are those of the same trials as that count's row: the starting
+  molecules plus the copies made, less those lost in cleanup, are their yield. The copies are never
+  more than the reagents allow.
+- The scarcest reagent has the least `amount` divided by `per_copy`, and is the first of any that tie.
 
 The proofs start from the plan once it's read, and stop at the results before they're printed. They
 set limits on a trial's counts, and don't say that the counts are right, or that a run finishes. Code
@@ -126,8 +131,9 @@ Only tested:
   of each reagent.
 - That copying slows with the share that's left of the scarcest reagent.
 - That trials don't repeat each other, and that a trial is the same reaction for every cycle count.
-- Reading the plan, every mean and percentage, printing the tables and the JSON, and the exit codes.
-  A script checks that the example prints what's shown above.
+- Reading the plan, the words of a refusal, every mean and percentage, printing the tables and the
+  JSON, and the exit codes. A script checks that the example prints what's shown above.
+- When a shortfall gets its line, that it's for the most cycles, and working out its two shares.
 - That the same plan and seed give the same report, on any number of cores.
 
 Checked at run time: the plan's ranges as it's read, and overflow and indexes as it runs.
