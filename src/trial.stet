@@ -118,5 +118,8 @@ fn clean_up_and_read(edit rng: Rng, plan: Plan, tube: [Growth]) -> List<Outcome>
     })
   }
 
+  // These save the prover a long search for the total of the reads.
+  prove outcomes.sum(each => each.yield) == kept.sum()
+  prove outcomes.sum(each => each.reads) == reads.sum()
   outcomes
 }
