@@ -15,10 +15,16 @@ None.
 7. A plan with a cycle count above 100, or more than 100,000 trials, is never simulated.
 8. The line that explains a shortfall describes the same trials as the tables above it: the starting
    molecules plus the copies made, less those lost in cleanup, are the yield.
+9. The recommended depth is the least tested at which my required share of trials pass, each meeting
+   the yield and every goal in that same trial.
+10. A depth's numbers are exactly those that I'd get at that cycle count and seed by setting `reads`
+    to that depth, whichever other depths are tested.
+11. Adding `sequencing` never changes the recommended cycle count, or any number that's reported
+    without it.
 
 ## Other rules that a user would notice
-- The recommendation goes by yield alone. A count is recommended with no warning even if nearly all
-  its reads are duplicates, or it usually loses a class.
+- The recommended cycle count goes by yield alone, even if nearly all its reads are duplicates, or
+  it usually loses a class. Only `sequencing` judges the reads, and only at that count.
 - Extra tags are those in the reads beyond one for each starting molecule that was read. So a
   miscopied tag isn't extra if it's the only tag that its molecule was read with.
 - Tags never match by chance: every starting molecule has its own, and every miscopy makes a new one.
@@ -49,3 +55,11 @@ None.
 - That line's reagent has the least `amount` divided by `per_copy`, compared exactly and not in whole
   copies. A tie goes to the first in the plan, and an amount of 0 has 0.0% left.
 - A mean or a percentage that's above 0 is never shown as 0, but as `<0.01` or `<0.1%`.
+- A trial has the same reaction and cleanup at every depth, but its reads are drawn afresh. So by
+  chance a trial can read fewer starting molecules at a slightly greater depth.
+- A trial's duplicate rate is that of all its classes together, out of the reads that it really got,
+  which are fewer than the depth if the yield is. `min_per_class` counts starting molecules, not reads.
+- A plan whose own `reads` gets the warning still exits with 0. `--json` has the same exit codes.
+- "No depth can help" goes by the plan's starting counts alone. It isn't said if cleanup is what
+  leaves too few.
+- A null for `sequencing`, or for a setting in it, is refused like any other null.
