@@ -14,6 +14,7 @@ pub type Name = Text where not it.is_blank(), "can't be blank"
 
 // A decimal and not a float, so that 7 trials of 100 are exactly 0.07.
 pub type Share = Decimal(9) where 0 < it <= 1
+pub type Rate = Decimal(9) where 0 <= it <= 1
 
 pub data Class {
   name: Name,
@@ -35,6 +36,14 @@ pub type Reagents = List<Reagent>
 pub type CycleCounts = List<CycleCount>
   where not it.is_empty(), "must list at least one cycle count"
 
+// The numbers of reads to try, and the goals that a trial's reads must meet.
+pub data Sequencing {
+  depths: List<PositiveQuantity> = [],  // the plan's own `reads` is tried too
+  required_molecules: Quantity,         // starting molecules to read, over all classes
+  max_duplicate_rate: Rate = 1,
+  min_per_class: Quantity = 0,  // starting molecules to read of every class
+}
+
 pub data Plan {
   classes: Classes,
   reagents: Reagents,
@@ -45,11 +54,12 @@ pub data Plan {
   required_share: Share,
   trials: TrialCount = 100,
   seed: Int = 1,
+  sequencing: Sequencing? = none,
 }
   where is_countable(classes, reagents),
     "the starting molecules and the copies that the reagents allow must total less than 2^63"
 
-pub Plan is Json
+pub Plan is Json { null_is_none = false }
 
 // Refuses a name that it doesn't know, so that a misspelled setting can't fall back to its default.
 pub fn parse(source: [u8]) -> Plan {
@@ -63,9 +73,12 @@ pub fn parse(source: [u8]) -> Plan {
 // Quantity for a string and doesn't know its range, and it refuses 1e6 or twenty digits without
 // giving the limit. A path looks like `classes[1].count`.
 fn advice_for(path: Str) -> LogLine? {
+  from_one: LogLine = "must be a whole number from 1 to 2^63 - 1"
   match path.cut_last('.').1 else path {
-    "count" | "reads" => "must be a whole number from 1 to 2^63 - 1"
-    "amount" | "required_yield" => "must be a whole number from 0 to 2^63 - 1"
+    "count" | "reads" => from_one
+    _ if path.starts_with("sequencing.depths[") => from_one
+    "amount" | "required_yield" | "required_molecules" | "min_per_class" =>
+      "must be a whole number from 0 to 2^63 - 1"
     "trials" => "must be a whole number from 1 to {max_trials}, with no point or exponent"
     _ if path.starts_with("cycles[") =>
       "must be a whole number from 0 to {max_cycles}, with no point or exponent"

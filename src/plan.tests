@@ -35,6 +35,29 @@ test "settings that are left out get their defaults" {
     required_share: 0.95,
     trials: 100,
     seed: 1,
+    sequencing: none,
+  }
+}
+
+fn with_sequencing(value: Str) -> Text {
+  sample.replace(`"reads": 50`, `"reads": 50, "sequencing": ` + value)
+}
+
+test "sequencing needs only its required molecules" {
+  expect parse(with_sequencing(`{"required_molecules": 0}`)).sequencing
+    == Sequencing { depths: [], required_molecules: 0, max_duplicate_rate: 1, min_per_class: 0 }
+}
+
+test "depths and numbers of molecules are written as other quantities are" {
+  source = with_sequencing(
+    `{"depths": [1e6, "7", 2.5e5, 7], "required_molecules": 3e5, `
+      + `"max_duplicate_rate": 0.45, "min_per_class": 2.0}`
+  )
+  expect parse(source).sequencing == Sequencing {
+    depths: [1_000_000, 7, 250_000, 7],
+    required_molecules: 300_000,
+    max_duplicate_rate: 0.45,
+    min_per_class: 2,
   }
 }
 
@@ -89,6 +112,30 @@ test refusal_of_added {
   `"reads": 60`               => `"reads": appears twice`
 }
 
+test "sequencing must be an object, with its required molecules" {
+  expect refusal_of_added(`"sequencing": {}`) == `"sequencing.required_molecules": is needed`
+  expect refusal_of_added(`"sequencing": null`) == `"sequencing": is null`
+  expect refusal_of_added(`"sequencing": [5]`) == `"sequencing": must be an object`
+}
+
+fn sequencing_refusal(setting: Str) -> Text {
+  refusal_of_added(`"sequencing": {"required_molecules": 1, ` + setting + "}")
+}
+
+test sequencing_refusal {
+  `"depths": []`                       => "accepted"
+  `"depths": [5, 0]`                   => `"sequencing.depths[1]": must be a whole number from 1 to 2^63 - 1`
+  `"depths": [2.5]`                    => `"sequencing.depths[0]": must be a whole number from 1 to 2^63 - 1`
+  `"depths": 5`                        => `"sequencing.depths": must be a list`
+  `"depths": null`                     => `"sequencing.depths": is null`
+  `"min_per_class": -1`                => `"sequencing.min_per_class": must be a whole number from 0 to 2^63 - 1`
+  `"max_duplicate_rate": 0`            => "accepted"
+  `"max_duplicate_rate": 0.999999999`  => "accepted"
+  `"max_duplicate_rate": 1.000000001`  => `"sequencing.max_duplicate_rate": must be 0 to 1`
+  `"max_duplicate_rate": -0.1`         => `"sequencing.max_duplicate_rate": must be 0 to 1`
+  `"max_duplicate_rate": 0.4500000001` => `"sequencing.max_duplicate_rate": must have at most 9 digits after the point`
+}
+
 test "a cycle count is from 0 to 100, and the refusal says so however it's written" {
   expect parse(sample.replace("[2, 4]", "[100, 0]")).cycles == [100, 0]
 
@@ -112,6 +159,8 @@ test "a plan needs a class and a reagent" {
 test "a misspelled setting is refused" {
   expect refusal("cleanup_loss", "cleanup")
     == `"classes[0]": line 3: the name at column 54 isn't allowed here. Did you mean cleanup_loss?`
+  expect sequencing_refusal(`"depth": [5]`)
+    == `"sequencing": line 7: depth isn't allowed here. Did you mean depths?`
 }
 
 test "a tube that could outgrow an Int is refused" {
@@ -149,6 +198,10 @@ const settings: List<(Text, Text)> = [
   ("required_share", "1"),
   ("trials", "1"),
   ("seed", "1"),
+  ("sequencing.depths[0]", "1"),
+  ("sequencing.required_molecules", "1"),
+  ("sequencing.max_duplicate_rate", "1"),
+  ("sequencing.min_per_class", "1"),
 ]
 
 // Returns why a plan is refused if this setting has this value.
@@ -158,7 +211,9 @@ fn refusal_with(setting: Str, value: Str) -> Text {
     \{"classes": [\{"name": {v[0]}, "count": {v[1]}, "efficiency": {v[2]}, "cleanup_loss": {v[3]}}],
      "reagents": [\{"name": {v[4]}, "amount": {v[5]}, "per_copy": {v[6]}}],
      "tag_miscopy_chance": {v[7]}, "reads": {v[8]}, "cycles": [{v[9]}],
-     "required_yield": {v[10]}, "required_share": {v[11]}, "trials": {v[12]}, "seed": {v[13]}}
+     "required_yield": {v[10]}, "required_share": {v[11]}, "trials": {v[12]}, "seed": {v[13]},
+     "sequencing": \{"depths": [{v[14]}], "required_molecules": {v[15]},
+                    "max_duplicate_rate": {v[16]}, "min_per_class": {v[17]}}}
     """
 
   _ = parse(source) catch e { return "{e}" }
