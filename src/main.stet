@@ -21,13 +21,13 @@ const exit_bad_input: u8 = 2
 const exit_output_lost: u8 = 3
 
 // A plan beyond a limit is never simulated, even for those of its counts that are within it.
-claim before summary.run_trials(simulated, cycles) {
+claim before summary.run_each_trial(simulated, cycles) {
   simulated.trials <= 100_000
     and simulated.cycles.has(cycles)
     and every tested in simulated.cycles { tested <= 100 }
 }
 
-claim never uses reaction.amplify except [summary.run_trials]
+claim never uses reaction.amplify except [summary.run_each_trial]
 
 fn main() -> u8 {
   options = cli.read<Options>("copycycles") catch e { return cli.report(e) }

@@ -26,7 +26,6 @@ pub data Summary {
 
 pub Summary is Json { skip balance }
 
-// Each trial has its own random numbers, so the number of cores doesn't change the result.
 pub fn run_trials(plan: Plan, cycles: Count) -> Summary {
   claim result.cycles == cycles
   claim result.trials_reaching_yield == successes(plan, cycles)
@@ -63,7 +62,7 @@ pub fn run_trials(plan: Plan, cycles: Count) -> Summary {
   // The copies never leave a reagent with less than nothing, or with more than there was.
   claim 0 <= result.balance.copies <= copies_allowed(plan.reagents) * plan.trials
 
-  trials = parallel.filled_by(plan.trials, number => run_trial(plan, number, cycles))
+  trials = run_each_trial(plan, cycles)
   spec starting = plan.classes.sum(class => Int(class.count))
   proof sum_bounds(
     trials,
@@ -72,6 +71,11 @@ pub fn run_trials(plan: Plan, cycles: Count) -> Summary {
     starting + copies_allowed(plan.reagents),
   )
   summarize(plan, cycles, trials)
+}
+
+// Each trial has its own random numbers, so the number of cores doesn't change the result.
+pub fn run_each_trial(plan: Plan, cycles: Count) -> List<List<Outcome>> {
+  parallel.filled_by(plan.trials, number => run_trial(plan, number, cycles))
 }
 
 // How many of the plan's trials reach its required yield with this many cycles.
@@ -88,7 +92,7 @@ spec fn losses(plan: Plan, cycles: Count, class: Int) -> Int {
   })
 }
 
-fn summarize(plan: Plan, cycles: Count, trials: [List<Outcome>]) -> Summary {
+pub fn summarize(plan: Plan, cycles: Count, trials: [List<Outcome>]) -> Summary {
   claim result.cycles == cycles
   claim result.trials_reaching_yield
     == trials.count(outcomes => outcomes.sum(each => each.yield) >= Int(plan.required_yield))
