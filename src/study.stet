@@ -1,12 +1,15 @@
-// Tries every cycle count in a plan, and recommends one.
+// Tries every cycle count in a plan, and recommends one. Then does the same for the depths.
+import ./depth { DepthSummary, try_depth }
 import ./draw { Count }
-import ./plan { CycleCount, Plan, Share }
+import ./plan { Plan, Share }
 import ./summary { Summary, run_trials, successes }
 import ./trial { reagents_cover }
 
 pub data Study {
   summaries: List<Summary>,  // one for each tested count, fewest cycles first
   recommended_cycles: Count?,
+  depths: List<DepthSummary> = [],  // one for each tested depth, least first
+  recommended_depth: Count? = none,
 }
 
 pub fn run_study(plan: Plan) -> Study uses nothing {
@@ -49,18 +52,28 @@ pub fn run_study(plan: Plan) -> Study uses nothing {
       summary => meets_share(summary.trials_reaching_yield, plan.trials, plan.required_share)
     )
     .map(summary => summary.cycles)
-  Study { summaries, recommended_cycles }
+
+  depths = if recommended_cycles is some(cycles) { try_depths(plan, cycles) } else { [] }
+  recommended_depth = depths
+    .first_where(tried => meets_share(tried.trials_passing, plan.trials, plan.required_share))
+    .map(tried => tried.depth)
+  Study { summaries, recommended_cycles, depths, recommended_depth }
+}
+
+fn try_depths(plan: Plan, cycles: Count) -> List<DepthSummary> {
+  goals = plan.sequencing else return []
+  in_order(goals.depths + [plan.reads]).map(depth => try_depth(plan, goals, cycles, depth))
 }
 
 // Returns each count once, fewest first.
-fn in_order(counts: [CycleCount]) -> List<CycleCount> {
+fn in_order<T: Ordered + Equal + Copy>(counts: [T]) -> List<T> {
   claim every count in counts { result.has(count) }
   claim every count in result { counts.has(count) }
   claim every i in 0..result.size {
     every j in 0..i { result[j] < result[i] }
   }
 
-  var ordered: List<CycleCount> = counts.sorted()
+  var ordered = counts.sorted()
   ordered.dedup()
   ordered
 }
