@@ -19,6 +19,7 @@ Options is cli.Cli { file as "PLAN" }
 const exit_no_recommendation: u8 = 1
 const exit_bad_input: u8 = 2
 const exit_output_lost: u8 = 3
+const exit_no_depth: u8 = 4
 
 // A plan beyond a limit is never simulated, even for those of its counts that are within it.
 claim before summary.run_each_trial(simulated, cycles) {
@@ -51,5 +52,7 @@ fn main() -> u8 {
     return io.report(exit_output_lost, "copycycles: the report is incomplete: {e}")
   }
 
-  if results.recommended_cycles is none { exit_no_recommendation } else { 0 }
+  if results.recommended_cycles is none { return exit_no_recommendation }
+  if chosen.sequencing is not none and results.recommended_depth is none { return exit_no_depth }
+  0
 }

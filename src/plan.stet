@@ -88,6 +88,13 @@ fn advice_for(path: Str) -> LogLine? {
 
 pub fn starting_molecules(plan: Plan) -> Int { plan.classes.sum(class => Int(class.count)) }
 
+// Whether the goals ask for more starting molecules than there are to read.
+pub fn has_too_few_molecules(plan: Plan) -> Bool {
+  goals = plan.sequencing else return false
+  Int(goals.required_molecules) > starting_molecules(plan)
+    or plan.classes.any(class => Int(goals.min_per_class) > Int(class.count))
+}
+
 // Returns how many copies can be made before the scarcest reagent runs out.
 pub fn copies_allowed(reagents: Reagents) -> Count {
   claim every reagent in reagents { result * reagent.per_copy <= Int(reagent.amount) }

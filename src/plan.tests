@@ -65,6 +65,18 @@ test "the scarcest reagent sets the number of copies" {
   expect copies_allowed(parse(sample).reagents) == 299
 }
 
+// The sample starts with 10 molecules of one class, and 5 of another.
+fn has_too_few(required: Int, per_class: Int) -> Bool {
+  goals = "\{\"required_molecules\": {required}, \"min_per_class\": {per_class}}"
+  has_too_few_molecules(parse(with_sequencing(goals)))
+}
+
+test has_too_few {
+  15, 5 => false
+  16, 0 => true
+  0, 6  => true
+}
+
 // Each reagent is an amount and its units for a copy, and is named by its position.
 fn scarcest_of(reagents: [(Int, Int)]) -> Text {
   scarcest_reagent(List.filled_by(reagents.size, i => {

@@ -2,8 +2,9 @@
 import json { Json }
 import printf
 import unicode { Align }
-import ./plan { Plan, copies_allowed, scarcest_reagent, starting_molecules }
-import ./study { Study }
+import ./depth { DepthSummary }
+import ./plan { Plan, copies_allowed, has_too_few_molecules, scarcest_reagent, starting_molecules }
+import ./study { Study, meets_share }
 import ./summary { Summary }
 
 data JsonReport { seed: Int, trials: Int, recommended_cycles: Int?, results: List<Summary> }
@@ -24,7 +25,7 @@ pub fn as_json(plan: Plan, study: Study) -> Text {
 pub fn as_text(plan: Plan, study: Study) -> Text {
   recommended = study.summaries.first_where(summary => study.recommended_cycles == summary.cycles)
   detailed = recommended else study.summaries[study.summaries.size - 1]
-  [
+  var sections: List<Text> = [
     "Means of {plan.trials.with_noun("trial")}, with seed {plan.seed}:\n",
     cycles_table(plan, study.summaries),
     "Classes after {detailed.cycles.with_noun("cycle")}:\n",
@@ -34,7 +35,15 @@ pub fn as_text(plan: Plan, study: Study) -> Text {
     } else {
       shortfall(plan, detailed)
     },
-  ].join("\n")
+  ]
+
+  if not study.depths.is_empty() {
+    sections.push("Reading after {detailed.cycles.with_noun("cycle")}:\n")
+    sections.push(depths_table(plan, study.depths))
+    sections.push(depth_verdict(plan, study))
+  }
+
+  sections.join("\n")
 }
 
 fn cycles_table(plan: Plan, summaries: [Summary]) -> Text {
@@ -76,6 +85,30 @@ fn classes_table(plan: Plan, summary: Summary) -> Text {
   unicode.format_table(rows, [:left, :right, :right, :right, :right, :right])
 }
 
+fn depths_table(plan: Plan, depths: [DepthSummary]) -> Text {
+  headings = [
+    "Depth", "Reads", "Molecules", "Dup. rate", "Lost classes", "Extra tags", "Molecules met",
+    "Dup. met", "Classes met", "Passed",
+  ]
+  var rows: List<List<Text>> = [headings.map(heading => Text(heading))]
+  for tried in depths {
+    rows.push([
+      tried.depth.with_commas(),
+      format_mean(tried.mean.reads),
+      format_mean(tried.mean.molecules_read),
+      format_percent(tried.mean.duplicates, tried.mean.reads),
+      format_mean(tried.mean_lost_classes),
+      format_mean(tried.mean.extra_tags),
+      "{tried.trials_meeting.molecules}/{plan.trials}",
+      "{tried.trials_meeting.duplicates}/{plan.trials}",
+      "{tried.trials_meeting.classes}/{plan.trials}",
+      "{tried.trials_passing}/{plan.trials}",
+    ])
+  }
+
+  unicode.format_table(rows, [Align.right; 10])
+}
+
 fn recommendation(plan: Plan, summary: Summary) -> Text {
   "Recommended: {summary.cycles.with_noun("cycle")}, the fewest tested that reach {goal(plan)}.\n"
 }
@@ -102,9 +135,30 @@ fn what_limits(plan: Plan, summary: Summary) -> Text {
     + "and cleanup loses {loss} of the molecules.\n"
 }
 
+fn depth_verdict(plan: Plan, study: Study) -> Text {
+  depth = study.recommended_depth else return depth_shortfall(plan)
+  verdict = "Recommended depth: {depth.with_commas()}, "
+    + "the least tested that passes in {share_of_trials(plan)}.\n"
+  planned = study.depths.first_where(tried => tried.depth == Int(plan.reads))
+    else panic("the plan's own reads are always tried")
+  if meets_share(planned.trials_passing, plan.trials, plan.required_share) { return verdict }
+  verdict
+    + "Warning: the planned depth of {planned.depth.with_commas()} "
+    + "passes in only {planned.trials_passing}/{plan.trials} trials.\n"
+}
+
+fn depth_shortfall(plan: Plan) -> Text {
+  verdict = "No recommended depth: no tested depth passes in {share_of_trials(plan)}.\n"
+  if not has_too_few_molecules(plan) { return verdict }
+  verdict + "No depth can help: the plan starts with too few molecules.\n"
+}
+
 fn goal(plan: Plan) -> Text {
-  percent = (plan.required_share * 100).text().without_trailing_zeros()
-  "a yield of {Int(plan.required_yield).with_commas()} in {percent}% of trials"
+  "a yield of {Int(plan.required_yield).with_commas()} in {share_of_trials(plan)}"
+}
+
+fn share_of_trials(plan: Plan) -> Text {
+  "{(plan.required_share * 100).text().without_trailing_zeros()}% of trials"
 }
 
 // Something that happened in any trial is never shown as 0.

@@ -1,4 +1,6 @@
+import ./depth { TrialsMeeting }
 import ./draw { Chance }
+import ./plan { Sequencing }
 import ./plans { class, plan_of, reagent }
 import ./quantity { Quantity }
 import ./study { run_study }
@@ -199,6 +201,59 @@ test "each number is in its own column" {
     After 3 cycles, the scarcest reagent (primer) has 46.0% left, and cleanup loses 25.0% of the molecules.
 
     """
+}
+
+// The planned depth is 2,500, and six trials of the eight must pass.
+fn made_up_depths(planned_passing: Int) -> (Plan, Study) {
+  (plan, study) = made_up_study()
+  summary = study.summaries[0]
+  least = DepthSummary {
+    depth: 1200,
+    trials_passing: 6,
+    trials_meeting: TrialsMeeting { molecules: 6, duplicates: 8, classes: 7 },
+    mean: summary.mean,
+    mean_lost_classes: summary.mean_lost_classes,
+    classes: summary.classes[1..],
+  }
+
+  planned = DepthSummary {
+    ..least,
+    depth: 2500,
+    trials_passing: planned_passing,
+    trials_meeting: TrialsMeeting { molecules: 8, duplicates: 7, classes: 6 },
+  }
+
+  (
+    Plan {
+      ..plan,
+      reads: 2500,
+      required_share: 0.75,
+      sequencing: Sequencing { required_molecules: 1 },
+    },
+    Study { ..study, recommended_cycles: 3, depths: [least, planned], recommended_depth: 1200 },
+  )
+}
+
+test "each of a depth's numbers is in its own column, after the rest of the report" {
+  (plan, study) = made_up_depths(5)
+  without = as_text(plan, Study { ..study, depths: [], recommended_depth: none })
+  expect as_text(plan, study) == without + """
+
+    Reading after 3 cycles:
+
+    Depth  Reads  Molecules  Dup. rate  Lost classes  Extra tags  Molecules met  Dup. met  Classes met  Passed
+    1,200  50.00      31.50      37.0%          0.63        1.75            6/8       8/8          7/8     6/8
+    2,500  50.00      31.50      37.0%          0.63        1.75            8/8       7/8          6/8     5/8
+
+    Recommended depth: 1,200, the least tested that passes in 75% of trials.
+    Warning: the planned depth of 2,500 passes in only 5/8 trials.
+
+    """
+}
+
+test "a planned depth that just meets the required share gets no warning" {
+  (plan, study) = made_up_depths(6)
+  expect as_text(plan, study).ends_with("the least tested that passes in 75% of trials.\n")
 }
 
 // Other programs read these names, and renaming a field of a Summary would change them.

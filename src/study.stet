@@ -83,6 +83,6 @@ spec fn is_enough(plan: Plan, cycles: Count) -> Bool {
   successes(plan, cycles) * 1_000_000_000 >= plan.required_share.units * plan.trials
 }
 
-fn meets_share(passed: Count, trials: Count, share: Share) -> Bool {
+pub fn meets_share(passed: Count, trials: Count, share: Share) -> Bool {
   i128(passed) * Share(1).units >= i128(trials) * share.units
 }
