@@ -346,6 +346,62 @@ test "with no recommended count, sequencing changes neither the text nor the exi
   })
 }
 
+// The JSON for two molecules that are doubled once, and both read.
+fn reading_json(reads: Int) -> Text {
+  mean = "\{\"yield\":4,\"reads\":{reads},\"molecules_read\":2,"
+    + "\"duplicates\":{reads - 2},\"extra_tags\":0}"
+  """
+    "mean":{mean},"mean_lost_classes":0,"classes":[\{"name":"only","mean":{mean},"trials_lost":0}]
+    """
+}
+
+test "with sequencing, --json ends with the recommended depth and every depth" with scenarios {
+  with_tool(() => {
+    plan = doubling(
+      `{"name": "only", "count": 2, "efficiency": 1}`,
+      `"reads": 4, "cycles": [1], "required_yield": 4`,
+      `{"depths": [3], "required_molecules": 2, "max_duplicate_rate": 0.4}`,
+    )
+    expected = """
+      \{"seed":1,"trials":2,"recommended_cycles":1,"results":[
+      \{"cycles":1,"trials_reaching_yield":2,"lowest_yield":4,"highest_yield":4,{reading_json(4)}}],
+      "recommended_depth":3,"depths":[
+      \{"depth":3,"trials_passing":2,"trials_meeting":\{"molecules":2,"duplicates":2,"classes":2},
+      {reading_json(3)}},
+      \{"depth":4,"trials_passing":0,"trials_meeting":\{"molecules":2,"duplicates":0,"classes":2},
+      {reading_json(4)}}]}
+      """
+    expect run_command("- --json", input: plan)
+      == CommandResult { exit_code: 0, stdout: json.pretty(expected.replace("\n", "")) + "\n" }
+  })
+}
+
+test "--json has a null if no depth passes, and no depths if none was tested" with scenarios {
+  with_tool(() => {
+    none_passes = run_command("- --json", input: long_and_short("0.5"))
+    expect none_passes.exit_code == 4 and none_passes.stdout.contains(`"recommended_depth": null`)
+    expect json.parse(none_passes.stdout).at("depths").item(2).at("depth").int() == 8
+
+    untested = run_command("- --json", input: long_and_short("0.6", required_yield: 9))
+    expect untested.exit_code == 1
+    expect untested.stdout.ends_with("  ],\n  \"recommended_depth\": null,\n  \"depths\": []\n}\n")
+  })
+}
+
+test "a depth has the numbers of a run with that many reads and the same --seed" with scenarios {
+  with_tool(() => {
+    sequencing = `"sequencing": {"depths": [45, 12], "required_molecules": 5}, "reads"`
+    tried = json.parse(
+      run_command("- --json --seed 3", input: sample.replace(`"reads"`, sequencing)).stdout
+    )
+    by_hand = json.parse(run_command("- --json --seed 3", input: sample.replace("30", "45")).stdout)
+    for name in ["mean", "mean_lost_classes", "classes"] {
+      expect tried.at("depths").item(2).at(name).json()
+        == by_hand.at("results").item(1).at(name).json()
+    }
+  })
+}
+
 test "a duplicate rate that's written as a percentage is refused" with scenarios {
   with_tool(() => {
     expect run_command("-", input: long_and_short("30"))

@@ -1,4 +1,5 @@
 // Writes a study as tables for a person, or as JSON for a program.
+import format { Flat }
 import json { Json }
 import printf
 import unicode { Align }
@@ -11,6 +12,11 @@ data JsonReport { seed: Int, trials: Int, recommended_cycles: Int?, results: Lis
 
 JsonReport is Json { writes_null = true }
 
+// A plan without `sequencing` gets neither of these last two names.
+data JsonDepthReport { rest: Flat<JsonReport>, recommended_depth: Int?, depths: List<DepthSummary> }
+
+JsonDepthReport is Json { writes_null = true }
+
 pub fn as_json(plan: Plan, study: Study) -> Text {
   report = JsonReport {
     seed: plan.seed,
@@ -19,7 +25,17 @@ pub fn as_json(plan: Plan, study: Study) -> Text {
     results: study.summaries,
   }
 
-  json.pretty(json.encode(report)) + "\n"
+  encoded = if plan.sequencing is none {
+    json.encode(report)
+  } else {
+    json.encode(JsonDepthReport {
+      rest: Flat(report),
+      recommended_depth: study.recommended_depth,
+      depths: study.depths,
+    })
+  }
+
+  json.pretty(encoded) + "\n"
 }
 
 pub fn as_text(plan: Plan, study: Study) -> Text {
