@@ -3,7 +3,7 @@
 Helps a lab choose how many cycles to copy scarce, tagged DNA for before sequencing it. It simulates
 uneven copying, dwindling reagents, miscopied tags, cleanup and reading, over many seeded trials. It
 reports yield, duplicates, lost classes and false extra tags for each cycle count, and recommends
-the fewest cycles that give enough material.
+the fewest cycles that give enough material. It can also [choose how deeply to read](#choosing-a-depth).
 
     stet build                               # writes tmp/main
     tmp/main examples/library.json           # or - to read the plan from standard input
@@ -38,8 +38,8 @@ rare hairpin          19,243     <0.1%     <0.1%       0.0%  135/200
 Recommended: 16 cycles, the fewest tested that reach a yield of 20,000,000,000 in 95% of trials.
 ```
 
-The exit code is 0 with a recommendation, 1 with none, 2 for a bad plan or command line, and 3 if
-the report couldn't be written.
+The exit code is 0 with a recommendation, 1 with none, 2 for a bad plan or command line, 3 if the
+report couldn't be written, and 4 if a cycle count is recommended but no tested depth is.
 
 ## The plan
 
@@ -58,6 +58,7 @@ from 0 to 1. `count`, `amount`, `reads` and `required_yield` are whole, and may 
 | `cycles` | The cycle counts to test, each from 0 to 100 | |
 | `required_yield`, `required_share` | The molecules needed after cleanup, and in what share of trials | |
 | `trials`, `seed` | How many trials to run for each count, at most 100,000, and their seed | 100, 1 |
+| `sequencing` | Depths to try, and goals for the reads: see [Choosing a depth](#choosing-a-depth) | none |
 
 A plan with a cycle count above 100, or more than 100,000 trials, is refused before anything is
 simulated, with a message that gives the setting and its limit.
@@ -88,10 +89,66 @@ mean units left over the trials, as a share of its `amount`. The loss is the mol
 removed, as a share of those there were before it, over all classes and trials. If there's plenty of
 the reagent left, try more cycles. If there's little, add more of it, or improve the cleanup.
 
+## Choosing a depth
+
+Too few reads miss molecules, and too many are mostly duplicates. A plan with `sequencing` tries
+several depths, or numbers of reads, at the recommended cycle count. That count still goes by yield
+alone, and if there's none, no depth is tested.
+
+| Setting in `sequencing` | Meaning | Default |
+|-|-|-|
+| `depths` | Numbers of reads to try, besides the plan's own `reads`. One above the yield reads everything | none |
+| `required_molecules` | The fewest starting molecules that a trial must read | |
+| `max_duplicate_rate` | The highest share of a trial's reads that may be duplicates, to at most nine decimal places | 1 |
+| `min_per_class` | The fewest starting molecules that a trial must read of every class | 0 |
+
+A trial passes if it reaches the required yield and meets all three goals. Equalling a goal meets it.
+The recommended depth is the least tested that passes in `required_share` of the trials.
+
+[examples/depths.json](examples/depths.json) is the first example with 4,000,000 reads, and:
+
+    "sequencing": {"depths": [1e5, 2.5e5, 5e5, 1e6, 2e6], "required_molecules": 3e5, "max_duplicate_rate": 0.45}
+
+`tmp/main examples/depths.json` still recommends 16 cycles, and then prints:
+
+```text
+Reading after 16 cycles:
+
+    Depth      Reads  Molecules  Dup. rate  Lost classes  Extra tags  Molecules met  Dup. met  Classes met   Passed
+  100,000    100,000     93,831       6.2%          0.93       43.99          0/200   200/200      200/200    0/200
+  250,000    250,000    213,873      14.5%          0.82         248          0/200   200/200      200/200    0/200
+  500,000    500,000    369,824      26.0%          0.68         848        200/200   200/200      200/200  200/200
+1,000,000  1,000,000    569,298      43.1%          0.46       2,562        200/200   200/200      200/200  200/200
+2,000,000  2,000,000    747,163      62.6%          0.20       6,412        200/200     0/200      200/200    0/200
+4,000,000  4,000,000    851,297      78.7%          0.06      13,464        200/200     0/200      200/200    0/200
+
+Recommended depth: 500,000, the least tested that passes in 95% of trials.
+Warning: the planned depth of 4,000,000 passes in only 0/200 trials.
+```
+
+Molecules is the mean of starting molecules read. Each "met" column counts the trials that meet that
+one goal, whatever else they miss. Here 250,000 reads find too few molecules, and 2,000,000 have too
+many duplicates. The warning says that the plan's own `reads` misses the required share.
+
+Add `"min_per_class": 1` to insist on the rare hairpin, and the best is 1,000,000 reads, which pass
+in 108/200 trials. So the exit code is 4, and the report ends:
+
+```text
+No recommended depth: no tested depth passes in 95% of trials.
+```
+
+If the goals ask for more molecules than the plan starts with, in all or in some class, it adds "No
+depth can help". With `--json`, the report ends with `recommended_depth`, which is null if there's
+none, and `depths`. Each of those has `depth`, `trials_passing` and `trials_meeting` (`molecules`,
+`duplicates`, `classes`), and then `mean`, `mean_lost_classes` and `classes` as in `results`.
+
+## Time and memory
+
 Molecules are counted and not stored, and reads are traced back through the cycles in bulk, so a
 billion reads take only about four times as long as a thousand. The time grows with classes × trials
 × the sum of the cycle counts: the example takes 0.1 s on four cores, and with 2,000 classes about
 80 s. Memory grows with classes × trials and with classes × cycles, and classes have no limit.
+Each depth takes as long as testing the recommended count once more, and keeps a result for each class.
 
 ## What's proved, and what's tested
 

@@ -22,3 +22,16 @@ code=0
 sed 's/"required_yield": 2e10/"required_yield": 9e11/' "$example" | "$PROGRAM" - > short || code=$?
 test "$code" = 1
 test "$(tail -n 1 short)" = "$(grep '^After 28 cycles' "$project/README.md")"
+
+# The README's choice of a depth, and the same with the rare class required.
+depths=$project/examples/depths.json
+grep -qF "$(sed -n 's/^    \("sequencing": \)/\1/p' "$project/README.md")" "$depths"
+sed -n '/^Reading after 16 cycles:$/,/^```$/p' "$project/README.md" | sed '$d' > shown
+"$PROGRAM" "$depths" > printed
+sed -n '/^Reading after/,$p' printed | diff shown -
+
+code=0
+sed 's/"max_duplicate_rate"/"min_per_class": 1, &/' "$depths" | "$PROGRAM" - > strict || code=$?
+test "$code" = 4
+grep -q '^1,000,000 .* 108/200$' strict
+test "$(tail -n 1 strict)" = "$(grep '^No recommended depth' "$project/README.md")"

@@ -30,6 +30,15 @@ for cores in 1 3; do
   cmp all_cores some_cores
 done
 
+# Depths up to the largest that can be written only add to the report, on any number of cores.
+sequencing='"sequencing": {"depths": [9223372036854775807, 1, 1e8, 3e8], "required_molecules": 1e8,'
+sed "s/\"trials\": 40/&, $sequencing \"max_duplicate_rate\": 0.4, \"min_per_class\": 1}/" plan.json > deep.json
+"$PROGRAM" deep.json > with_depths
+head -n "$(wc -l < first)" with_depths | cmp first -
+grep -q '^Recommended depth: 300,000,000,' with_depths
+grep -q '^9,223,372,036,854,775,807 .* 40/40  *0/40  *40/40  *0/40$' with_depths
+STET_CORES=1 "$PROGRAM" deep.json | cmp with_depths -
+
 code=0
 plan 1e16 | "$PROGRAM" - > short || code=$?
 test "$code" = 1
