@@ -175,6 +175,14 @@ Proved, for every plan and seed, of any run that finishes:
   molecules plus the copies made, less those lost in cleanup, are their yield. The copies are never
   more than the reagents allow.
 - The scarcest reagent has the least `amount` divided by `per_copy`, and is the first of any that tie.
+- With `sequencing` and a recommended count, each depth and the plan's own `reads` has one result,
+  least first. Otherwise none is tested. A depth's means and classes are exactly those of the plan
+  with `reads` set to it, and the numbers that pass and that meet each goal are those of its trials.
+- The recommended depth is the least tested at which the required share of trials pass, each with the
+  yield and all three goals in that same trial. There's none only if no tested depth does.
+- No trial passes at a depth below `required_molecules`, or with a class lost if `min_per_class` is
+  above 0. If the plan starts with too few molecules, none passes at any depth.
+- `sequencing` changes neither the recommended cycle count nor any count's results.
 
 The proofs start from the plan once it's read, and stop at the results before they're printed. They
 set limits on a trial's counts, and don't say that the counts are right, or that a run finishes. Code
@@ -189,8 +197,9 @@ Only tested:
 - That copying slows with the share that's left of the scarcest reagent.
 - That trials don't repeat each other, and that a trial is the same reaction for every cycle count.
 - Reading the plan, the words of a refusal, every mean and percentage, printing the tables and the
-  JSON, and the exit codes. A script checks that the example prints what's shown above.
+  JSON, and the exit codes. A script checks that the examples print what's shown above.
 - When a shortfall gets its line, that it's for the most cycles, and working out its two shares.
+- When the planned depth gets its warning, and when the report says that no depth can help.
 - That the same plan and seed give the same report, on any number of cores.
 
 Checked at run time: the plan's ranges as it's read, and overflow and indexes as it runs.

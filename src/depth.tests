@@ -17,11 +17,11 @@ fn trial_of(classes: [(Int, Int)]) -> List<Outcome> {
   })
 }
 
-fn has_molecules(classes: [(Int, Int)], required: Int) -> Bool {
+fn reads_enough(classes: [(Int, Int)], required: Int) -> Bool {
   meets_molecules(Sequencing { required_molecules: Quantity(required) }, trial_of(classes))
 }
 
-test has_molecules {
+test reads_enough {
   [(3, 9), (2, 9)], 5 => true
   [(3, 9), (2, 9)], 6 => false
   [(0, 0)], 0         => true
@@ -44,12 +44,12 @@ test is_within_rate {
   [(1, Int.max_value() - 1)], 1   => true
 }
 
-fn has_every_class(classes: [(Int, Int)], least: Int) -> Bool {
+fn covers_classes(classes: [(Int, Int)], least: Int) -> Bool {
   goals = Sequencing { required_molecules: 0, min_per_class: Quantity(least) }
   meets_classes(goals, trial_of(classes))
 }
 
-test has_every_class {
+test covers_classes {
   [(9, 0), (2, 7), (9, 0)], 2 => true
   [(9, 0), (2, 7), (9, 0)], 3 => false
   [(9, 0), (0, 0)], 1         => false

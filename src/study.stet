@@ -1,7 +1,7 @@
 // Tries every cycle count in a plan, and recommends one. Then does the same for the depths.
-import ./depth { DepthSummary, try_depth }
+import ./depth { DepthSummary, passing_trials, try_depth }
 import ./draw { Count }
-import ./plan { Plan, Share }
+import ./plan { Plan, PositiveQuantity, Sequencing, Share }
 import ./summary { Summary, run_trials, successes }
 import ./trial { reagents_cover }
 
@@ -13,6 +13,27 @@ pub data Study {
 }
 
 pub fn run_study(plan: Plan) -> Study uses nothing {
+  // `sequencing` changes neither the counts' results nor the recommended count.
+  spec without = study_cycles(Plan { ..plan, sequencing: none })
+  claim identical(result.summaries, without.summaries)
+  claim result.recommended_cycles == without.recommended_cycles
+
+  // Depths are tested only with `sequencing`, and only at the recommended count.
+  claim if plan.sequencing is some(goals) and result.recommended_cycles is some(cycles) {
+    has_each_depth(plan, goals, cycles, result.depths)
+      and is_least_passing(plan, goals, cycles, result.recommended_depth)
+  } else {
+    result.depths.is_empty() and result.recommended_depth is none
+  }
+
+  study = study_cycles(Plan { ..plan, sequencing: none })
+  depths = if study.recommended_cycles is some(cycles) { try_depths(plan, cycles) } else { [] }
+  recommended_depth = least_passing(plan, depths)
+  Study { ..study, depths, recommended_depth }
+}
+
+// Returns a study with no depths.
+fn study_cycles(plan: Plan) -> Study {
   claim if result.recommended_cycles is some(recommended) {
     plan.cycles.has(recommended) and is_enough(plan, recommended)
   }
@@ -52,17 +73,31 @@ pub fn run_study(plan: Plan) -> Study uses nothing {
       summary => meets_share(summary.trials_reaching_yield, plan.trials, plan.required_share)
     )
     .map(summary => summary.cycles)
-
-  depths = if recommended_cycles is some(cycles) { try_depths(plan, cycles) } else { [] }
-  recommended_depth = depths
-    .first_where(tried => meets_share(tried.trials_passing, plan.trials, plan.required_share))
-    .map(tried => tried.depth)
-  Study { summaries, recommended_cycles, depths, recommended_depth }
+  Study { summaries, recommended_cycles }
 }
 
 fn try_depths(plan: Plan, cycles: Count) -> List<DepthSummary> {
+  claim if plan.sequencing is some(goals) {
+    has_each_depth(plan, goals, cycles, result)
+  } else {
+    result.is_empty()
+  }
+
   goals = plan.sequencing else return []
   in_order(goals.depths + [plan.reads]).map(depth => try_depth(plan, goals, cycles, depth))
+}
+
+// Every depth is looked at in turn, since a greater one can fail where a lesser one passes.
+fn least_passing(plan: Plan, depths: [DepthSummary]) -> Count? {
+  claim every cycles: Count {
+    if plan.sequencing is some(goals) and has_each_depth(plan, goals, cycles, depths) {
+      is_least_passing(plan, goals, cycles, result)
+    }
+  }
+
+  depths
+    .first_where(tried => meets_share(tried.trials_passing, plan.trials, plan.required_share))
+    .map(tried => tried.depth)
 }
 
 // Returns each count once, fewest first.
@@ -81,6 +116,57 @@ fn in_order<T: Ordered + Equal + Copy>(counts: [T]) -> List<T> {
 // Whether this many cycles reach the required yield in the required share of trials.
 spec fn is_enough(plan: Plan, cycles: Count) -> Bool {
   successes(plan, cycles) * 1_000_000_000 >= plan.required_share.units * plan.trials
+}
+
+// Whether each tested depth is reported once, least first, with its own trials.
+spec fn has_each_depth(
+  plan: Plan,
+  goals: Sequencing,
+  cycles: Count,
+  depths: [DepthSummary],
+) -> Bool {
+  (every depth in goals.depths + [plan.reads] {
+    any tried in depths { tried.depth == Int(depth) }
+  })
+    and (every i in 0..depths.size {
+      every j in 0..i { depths[j].depth < depths[i].depth }
+    })
+    and every tried in depths {
+      any depth in goals.depths + [plan.reads] {
+        tried.depth == Int(depth)
+          and tried.trials_passing == passing_trials(plan, goals, cycles, depth)
+          and identical(tried, try_depth(plan, goals, cycles, depth))
+      }
+    }
+}
+
+// Whether this is the least of the tested depths that are good, or is none if there are none.
+spec fn is_least_passing(
+  plan: Plan,
+  goals: Sequencing,
+  cycles: Count,
+  recommended: Count?,
+) -> Bool {
+  tested = goals.depths + [plan.reads]
+  least = recommended
+    else return every depth in tested { not is_good_depth(plan, goals, cycles, depth) }
+  (any depth in tested {
+    Int(depth) == least and is_good_depth(plan, goals, cycles, depth)
+  })
+    and every depth in tested {
+      if is_good_depth(plan, goals, cycles, depth) { least <= Int(depth) }
+    }
+}
+
+// Whether this depth passes in the required share of trials.
+spec fn is_good_depth(
+  plan: Plan,
+  goals: Sequencing,
+  cycles: Count,
+  depth: PositiveQuantity,
+) -> Bool {
+  passing_trials(plan, goals, cycles, depth) * 1_000_000_000
+    >= plan.required_share.units * plan.trials
 }
 
 pub fn meets_share(passed: Count, trials: Count, share: Share) -> Bool {
