@@ -102,6 +102,8 @@ alone, and if there's none, no depth is tested.
 | `max_duplicate_rate` | The highest share of a trial's reads that may be duplicates, to at most nine decimal places | 1 |
 | `min_per_class` | The fewest starting molecules that a trial must read of every class | 0 |
 
+Depths and numbers of molecules are whole, and may be written as `2.5e5`.
+
 A trial passes if it reaches the required yield and meets all three goals. Equalling a goal meets it.
 The recommended depth is the least tested that passes in `required_share` of the trials.
 
@@ -148,7 +150,8 @@ Molecules are counted and not stored, and reads are traced back through the cycl
 billion reads take only about four times as long as a thousand. The time grows with classes × trials
 × the sum of the cycle counts: the example takes 0.1 s on four cores, and with 2,000 classes about
 80 s. Memory grows with classes × trials and with classes × cycles, and classes have no limit.
-Each depth takes as long as testing the recommended count once more, and keeps a result for each class.
+Each depth takes about as long as one more test of the recommended count, and keeps a result for each
+class. Depths have no limit either.
 
 ## What's proved, and what's tested
 
