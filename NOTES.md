@@ -1,7 +1,10 @@
 # Notes
 
 ## Open questions about the spec
-None.
+- What should `--enzyme` do when it would take an efficiency above 1, as 1.25 does to 0.95? The ticket
+  says to multiply every efficiency, but a count can at most double in a cycle (rule 1). For now that
+  class's efficiency is 1, as if I'd written 1 in the plan, and dwindling reagents slow it from there.
+  The run isn't refused, and the report doesn't say which classes were held at 1.
 
 ## Rules that must always hold
 1. Molecule counts are whole numbers. In a cycle they never fall, and at most double.
@@ -11,7 +14,7 @@ None.
 4. Cleanup and reading never make material: reads come only from what cleanup left.
 5. The recommendation is the fewest tested cycles that reach my required yield in my required share
    of trials. If no tested count does, I'm told so, and nothing is recommended.
-6. The same plan and seed give me the same report.
+6. The same plan, seed and enzyme factor give me the same report.
 7. A plan with a cycle count above 100, or more than 100,000 trials, is never simulated.
 8. The line that explains a shortfall describes the same trials as the tables above it: the starting
    molecules plus the copies made, less those lost in cleanup, are the yield.
@@ -21,6 +24,9 @@ None.
     to that depth, whichever other depths are tested.
 11. Adding `sequencing` never changes the recommended cycle count, or any number that's reported
     without it.
+12. Everything in a report goes by the same enzyme factor: every cycle count, every depth, the line
+    that explains a shortfall, and both recommendations.
+13. An enzyme factor of 1 changes none of the results.
 
 ## Other rules that a user would notice
 - The recommended cycle count goes by yield alone, even if nearly all its reads are duplicates, or
@@ -63,3 +69,5 @@ None.
 - "No depth can help" goes by the plan's starting counts alone. It isn't said if cleanup is what
   leaves too few.
 - A null for `sequencing`, or for a setting in it, is refused like any other null.
+- An enzyme factor goes by its value, as the required share does: `1.2500` and `125e-2` are both 1.25.
+  It can only be given on the command line, and not in a plan.
