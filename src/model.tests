@@ -7,8 +7,8 @@ import ./trial { Outcome }
 data Molecule { class: Int, origin: Int, tag: Int }
 data Stock { reagent: Reagent, left: Int }
 
-pub fn model_trial(edit rng: Rng, plan: Plan, cycles: Int) -> List<Outcome> {
-  tube = copy_molecules(edit rng, plan, cycles)
+pub fn model_trial(edit rng: Rng, plan: Plan, cycles: Int, enzyme: F64 = 1.0) -> List<Outcome> {
+  tube = copy_molecules(edit rng, plan, cycles, enzyme)
   var kept = List<Molecule>()
   for molecule in tube {
     if not rng.chance(plan.classes[molecule.class].cleanup_loss) { kept.push(molecule) }
@@ -31,7 +31,7 @@ pub fn model_trial(edit rng: Rng, plan: Plan, cycles: Int) -> List<Outcome> {
 }
 
 // A new tag is the place in the tube of the first molecule to have it, so no two are the same.
-fn copy_molecules(edit rng: Rng, plan: Plan, cycles: Int) -> List<Molecule> {
+fn copy_molecules(edit rng: Rng, plan: Plan, cycles: Int, enzyme: F64) -> List<Molecule> {
   var tube = List<Molecule>()
   for index, class in plan.classes {
     for _ in 0..Int(class.count) {
@@ -47,7 +47,8 @@ fn copy_molecules(edit rng: Rng, plan: Plan, cycles: Int) -> List<Molecule> {
     var templates = copy tube
     rng.shuffle(edit templates)
     for template in templates {
-      if can_copy(stocks) and rng.chance(plan.classes[template.class].efficiency * share_left) {
+      efficiency = min(plan.classes[template.class].efficiency * enzyme, 1.0)
+      if can_copy(stocks) and rng.chance(efficiency * share_left) {
         tag = if rng.chance(plan.tag_miscopy_chance) { tube.size } else { template.tag }
         tube.push(Molecule { ..template, tag })
         for edit stock in stocks { stock.left -= stock.reagent.per_copy }

@@ -16,6 +16,9 @@ pub type Name = Text where not it.is_blank(), "can't be blank"
 pub type Share = Decimal(9) where 0 < it <= 1
 pub type Rate = Decimal(9) where 0 <= it <= 1
 
+// How well an enzyme copies, compared with the one that the plan was written for.
+pub type EnzymeFactor = Decimal(3) where 0 <= it <= 2
+
 pub data Class {
   name: Name,
   count: PositiveQuantity,  // the starting molecules, each with its own tag
@@ -84,6 +87,16 @@ fn advice_for(path: Str) -> LogLine? {
       "must be a whole number from 0 to {max_cycles}, with no point or exponent"
     else => none
   }
+}
+
+// Returns the plan with every efficiency multiplied by the factor. An efficiency stops at 1, since
+// no enzyme copies a molecule more than once in a cycle.
+pub fn with_enzyme(plan: Plan, factor: EnzymeFactor) -> Plan {
+  classes = plan.classes.map(class => {
+    Class { ..class, efficiency: min(class.efficiency * F64(factor), 1.0) }
+  })
+
+  Plan { ..plan, classes }
 }
 
 pub fn starting_molecules(plan: Plan) -> Int { plan.classes.sum(class => Int(class.count)) }

@@ -1,3 +1,5 @@
+import ./plans
+
 const sample = """
   \{
     "classes": [
@@ -277,4 +279,35 @@ test "a quantity may have a point, an exponent or quotes" {
   expect parse(sample.replace(`"count": 5`, "\"count\": {value}")).classes[1].count == 2500
   expect parse(sample.replace("899", value)).reagents[1].amount == 2500
   expect parse(sample.replace("100", value)).required_yield == 2500
+}
+
+fn efficiency_with(efficiency: Chance, factor: EnzymeFactor) -> F64 {
+  plan = plans.plan_of([plans.class("a", 1, efficiency)])
+  with_enzyme(plan, factor).classes[0].efficiency
+}
+
+test "an enzyme multiplies an efficiency" {
+  expect efficiency_with(0.6, 0.9) == 0.54
+  expect efficiency_with(0.6, 1.25) == 0.75
+  expect efficiency_with(0.5, 0.001) == 0.0005
+  expect efficiency_with(1.0, 0) == 0.0
+  expect efficiency_with(0.0, 2) == 0.0
+}
+
+test "an efficiency can reach exactly 1, and stops there" {
+  expect efficiency_with(0.8, 1.25) == 1.0
+  expect efficiency_with(0.78125, 1.28) == 1.0
+  expect efficiency_with(0.9765625, 1.024) == 1.0
+  expect efficiency_with(0.95, 1.25) == 1.0
+  expect efficiency_with(1.0, 2) == 1.0
+}
+
+test "an enzyme changes every class's efficiency, and nothing else" {
+  source = with_sequencing(`{"required_molecules": 3}`)
+  expect with_enzyme(parse(source), 1.25)
+    == parse(source.replace(`"efficiency": 0.9`, `"efficiency": 1`).replace("0.6", "0.75"))
+}
+
+test "a factor of 1 keeps an efficiency to its last digit" (efficiency: Chance) {
+  expect efficiency_with(efficiency, 1) == efficiency
 }

@@ -1,4 +1,4 @@
-import ./plan { Positive, Reagent }
+import ./plan { Positive, Reagent, with_enzyme }
 import ./plans { class, plan_of, reagent }
 import ./sampling { expect_chances }
 
@@ -22,6 +22,16 @@ test "copying slows as the reagents dwindle" {
     expect (F64(count) / expected - 1.0).abs() < 0.0002
     expected += expected * 0.8 * (1.0 - (expected - 1e9) / 1e12)
   }
+}
+
+test "the best enzyme at most doubles a class, and dwindling reagents slow it from the start" {
+  var rng = random.new(10)
+  plan = with_enzyme(plan_of([class("a", 1_000_000_000, 0.9)], copies: 4_000_000_000), 2)
+  counts = amplify(edit rng, plan, 2)[0].counts
+  expect counts[1] == 2_000_000_000
+
+  // Three quarters of the reagent is left for the second cycle.
+  expect (F64(counts[2]) / 3.5e9 - 1.0).abs() < 0.0002
 }
 
 test "the scarcest reagent slows every class, wherever it's listed" {

@@ -1,4 +1,5 @@
 import ./model { model_trial }
+import ./plan { EnzymeFactor, with_enzyme }
 import ./plans { class, plan_of, reagent }
 import ./sampling { expect_alike }
 
@@ -57,6 +58,20 @@ test "trials are distributed as if every molecule were followed" {
   var rng = random.new(99)
   real = List.filled_by(5000, number => run_trial(plan, number, plan.cycles[0]))
   modeled = List.filled_by(5000, _ => model_trial(edit rng, plan, plan.cycles[0]))
+  expect_alike_trials(plan, real, modeled)
+}
+
+test "so are trials with a worse or a better enzyme" {
+  plan = plan_for(each(:uneven, :starved, :several_reagents))
+  factor: EnzymeFactor = each(0.6, 1.5)
+  changed = with_enzyme(plan, factor)
+  var rng = random.new(98)
+  real = List.filled_by(5000, number => run_trial(changed, number, plan.cycles[0]))
+  modeled = List.filled_by(5000, _ => model_trial(edit rng, plan, plan.cycles[0], F64(factor)))
+  expect_alike_trials(plan, real, modeled)
+}
+
+fn expect_alike_trials(plan: Plan, real: [List<Outcome>], modeled: [List<Outcome>]) {
   for i in 0..plan.classes.size {
     expect_alike(real.map(t => t[i].before_cleanup), modeled.map(t => t[i].before_cleanup))
     expect_alike(real.map(t => t[i].yield), modeled.map(t => t[i].yield))
