@@ -1,7 +1,7 @@
 // The command. Only this module reads or prints anything.
 import cli
 import io
-import ./plan
+import ./plan { EnzymeFactor }
 import ./reaction
 import ./report
 import ./study
@@ -9,12 +9,13 @@ import ./summary
 
 // Simulates uneven copying of tagged DNA fragments, and recommends a number of cycles.
 data Options {
-  file: cli.FileOrDash,  // the plan, in JSON, or - for standard input
-  seed: Int?,            // use this seed in place of the plan's
-  json: Bool,            // print JSON, with each class's results for every cycle count
+  file: cli.FileOrDash,   // the plan, in JSON, or - for standard input
+  seed: Int?,             // use this seed in place of the plan's
+  enzyme: EnzymeFactor?,  // multiply efficiencies by FACTOR, stopping at 1; up to 3 decimal places
+  json: Bool,             // print JSON, with each class's results for every cycle count
 }
 
-Options is cli.Cli { file as "PLAN" }
+Options is cli.Cli { file as "PLAN", enzyme as "--enzyme FACTOR" }
 
 const exit_no_recommendation: u8 = 1
 const exit_bad_input: u8 = 2
@@ -41,11 +42,12 @@ fn main() -> u8 {
   }
 
   if options.seed is some(seed) { chosen.seed = seed }
+  if options.enzyme is some(factor) { chosen = plan.with_enzyme(chosen, factor) }
   results = study.run_study(chosen)
   output = if options.json {
-    report.as_json(chosen, results)
+    report.as_json(chosen, results, options.enzyme)
   } else {
-    report.as_text(chosen, results)
+    report.as_text(chosen, results, options.enzyme)
   }
 
   io.write_stdout(output) catch e {

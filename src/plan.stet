@@ -91,7 +91,7 @@ fn advice_for(path: Str) -> LogLine? {
 
 // Returns the plan with every efficiency multiplied by the factor. An efficiency stops at 1, since
 // no enzyme copies a molecule more than once in a cycle.
-pub fn with_enzyme(plan: Plan, factor: EnzymeFactor) -> Plan {
+pub fn with_enzyme(take plan: Plan, factor: EnzymeFactor) -> Plan {
   classes = plan.classes.map(class => {
     Class { ..class, efficiency: min(class.efficiency * F64(factor), 1.0) }
   })

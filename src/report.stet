@@ -4,11 +4,18 @@ import json { Json }
 import printf
 import unicode { Align }
 import ./depth { DepthSummary }
-import ./plan { Plan, copies_allowed, has_too_few_molecules, scarcest_reagent, starting_molecules }
+import ./plan {
+  EnzymeFactor, Plan, copies_allowed, has_too_few_molecules, scarcest_reagent, starting_molecules,
+}
 import ./study { Study, meets_share }
 import ./summary { Summary }
 
-data JsonReport { seed: Int, trials: Int, recommended_cycles: Int?, results: List<Summary> }
+// The factor is left out if there's none. It's a float so that it has no trailing zeros.
+data JsonSettings { seed: Int, trials: Int, enzyme_factor: F64? }
+
+JsonSettings is Json
+
+data JsonReport { settings: Flat<JsonSettings>, recommended_cycles: Int?, results: List<Summary> }
 
 JsonReport is Json { writes_null = true }
 
@@ -17,10 +24,10 @@ data JsonDepthReport { rest: Flat<JsonReport>, recommended_depth: Int?, depths: 
 
 JsonDepthReport is Json { writes_null = true }
 
-pub fn as_json(plan: Plan, study: Study) -> Text {
+pub fn as_json(plan: Plan, study: Study, enzyme: EnzymeFactor? = none) -> Text {
+  enzyme_factor = enzyme.map(factor => F64(factor))
   report = JsonReport {
-    seed: plan.seed,
-    trials: plan.trials,
+    settings: Flat(JsonSettings { seed: plan.seed, trials: plan.trials, enzyme_factor }),
     recommended_cycles: study.recommended_cycles,
     results: study.summaries,
   }
@@ -38,11 +45,11 @@ pub fn as_json(plan: Plan, study: Study) -> Text {
   json.pretty(encoded) + "\n"
 }
 
-pub fn as_text(plan: Plan, study: Study) -> Text {
+pub fn as_text(plan: Plan, study: Study, enzyme: EnzymeFactor? = none) -> Text {
   recommended = study.summaries.first_where(summary => study.recommended_cycles == summary.cycles)
   detailed = recommended else study.summaries[study.summaries.size - 1]
   var sections: List<Text> = [
-    "Means of {plan.trials.with_noun("trial")}, with seed {plan.seed}:\n",
+    first_line(plan, enzyme),
     cycles_table(plan, study.summaries),
     "Classes after {detailed.cycles.with_noun("cycle")}:\n",
     classes_table(plan, detailed),
@@ -60,6 +67,12 @@ pub fn as_text(plan: Plan, study: Study) -> Text {
   }
 
   sections.join("\n")
+}
+
+fn first_line(plan: Plan, enzyme: EnzymeFactor?) -> Text {
+  opening = "Means of {plan.trials.with_noun("trial")}, with seed {plan.seed}"
+  factor = enzyme else return "{opening}:\n"
+  "{opening} and enzyme factor {factor.text().without_trailing_zeros()}:\n"
 }
 
 fn cycles_table(plan: Plan, summaries: [Summary]) -> Text {

@@ -365,3 +365,17 @@ test "plans of any size can be run and reported" (
   expect as_text(plan, study).contains("Recommended: {cycles} cycle")
   expect json.parse(as_json(plan, study)).at("recommended_cycles").int() == cycles
 }
+
+test "both reports write every enzyme factor exactly, with no trailing zeros" {
+  plan = Plan { ..plan_of([class("a", 1, 0.5)]), trials: 2 }
+  study = run_study(plan)
+  for thousandths in 0..=2000 {
+    factor = EnzymeFactor.units(thousandths)
+    var written = "{thousandths / 1000}.{(thousandths % 1000).zero_pad(3)}"
+    while written.ends_with("0") { _ = written.pop() }
+    shown = written.trim_suffix(".")
+    expect as_text(plan, study, factor).lines()[0]
+      == "Means of 2 trials, with seed 1 and enzyme factor {shown}:"
+    expect as_json(plan, study, factor).lines()[3] == "  \"enzyme_factor\": {shown},"
+  }
+}
