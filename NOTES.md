@@ -71,3 +71,5 @@
 - A null for `sequencing`, or for a setting in it, is refused like any other null.
 - An enzyme factor goes by its value, as the required share does: `1.2500` and `125e-2` are both 1.25.
   It can only be given on the command line, and not in a plan.
+- An efficiency times the factor is held to about 16 digits too. If its last one differs from the
+  number that I'd type into the plan, the two reports can differ by chance, as two seeds' do.

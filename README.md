@@ -3,7 +3,8 @@
 Helps a lab choose how many cycles to copy scarce, tagged DNA for before sequencing it. It simulates
 uneven copying, dwindling reagents, miscopied tags, cleanup and reading, over many seeded trials. It
 reports yield, duplicates, lost classes and false extra tags for each cycle count, and recommends
-the fewest cycles that give enough material. It can also [choose how deeply to read](#choosing-a-depth).
+the fewest cycles that give enough material. It can also [choose how deeply to read](#choosing-a-depth),
+and [try a better or a worse enzyme](#trying-another-enzyme).
 
     stet build                               # writes tmp/main
     tmp/main examples/library.json           # or - to read the plan from standard input
@@ -143,6 +144,31 @@ If the goals ask for more molecules than the plan starts with, in all or in some
 depth can help". With `--json`, the report ends with `recommended_depth`, which is null if there's
 none, and `depths`. Each of those has `depth`, `trials_passing` and `trials_meeting` (`molecules`,
 `duplicates`, `classes`), and then `mean`, `mean_lost_classes` and `classes` as in `results`.
+
+## Trying another enzyme
+
+`--enzyme FACTOR` multiplies every class's `efficiency` by FACTOR for that run. So `--enzyme 0.9`
+copies 10% worse, and `--enzyme 1.25` copies 25% better: an efficiency of 0.6 becomes 0.54 or 0.75.
+FACTOR is a decimal number from 0 to 2, with at most three decimal places, and anything else gets
+exit code 2. It can be given with `--seed` and `--json`.
+
+**An efficiency stops at 1,** since a molecule is copied at most once in a cycle. So 1.25 takes both
+0.8 and 0.95 to 1, and a better enzyme does most for the classes that copy worst. Dwindling reagents
+then slow the new efficiencies as they do the plan's own. A copy's reagents, the chance of a
+miscopied tag and the cleanup don't change.
+
+The whole report goes by that factor, and its first line gives it. With
+`tmp/main examples/depths.json --enzyme 0.9`, the example needs two more cycles, and the same depth.
+These are three of its lines:
+
+```text
+Means of 200 trials, with seed 1 and enzyme factor 0.9:
+Recommended: 18 cycles, the fewest tested that reach a yield of 20,000,000,000 in 95% of trials.
+Recommended depth: 500,000, the least tested that passes in 95% of trials.
+```
+
+With `--json`, the factor is `enzyme_factor`, straight after `trials`. Without `--enzyme`, neither
+report mentions a factor.
 
 ## Time and memory
 

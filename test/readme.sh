@@ -35,3 +35,8 @@ sed 's/"max_duplicate_rate"/"min_per_class": 1, &/' "$depths" | "$PROGRAM" - > s
 test "$code" = 4
 grep -q '^1,000,000 .* 108/200$' strict
 test "$(tail -n 1 strict)" = "$(grep '^No recommended depth' "$project/README.md")"
+
+# The README's worse enzyme.
+sed -n '/^These are three of its lines:$/,/^```$/p' "$project/README.md" | sed '1,/^```text$/d; $d' > shown
+"$PROGRAM" "$depths" --enzyme 0.9 > printed
+grep -E '^(Means|Recommended)' printed | diff shown -

@@ -39,6 +39,15 @@ grep -q '^Recommended depth: 300,000,000,' with_depths
 grep -q '^9,223,372,036,854,775,807 .* 40/40  *0/40  *40/40  *0/40$' with_depths
 STET_CORES=1 "$PROGRAM" deep.json | cmp with_depths -
 
+# An enzyme factor of 1 changes only the first line.
+"$PROGRAM" deep.json --enzyme 1 > same_enzyme
+sed '1s/:$/ and enzyme factor 1:/' with_depths | cmp same_enzyme -
+
+# The best enzyme takes every efficiency here to 1, and no further.
+"$PROGRAM" deep.json --enzyme 2 > best_enzyme
+sed 's/"efficiency": 0\.[0-9]*/"efficiency": 1/' deep.json | "$PROGRAM" - > perfect
+sed '1s/:$/ and enzyme factor 2:/' perfect | cmp best_enzyme -
+
 code=0
 plan 1e16 | "$PROGRAM" - > short || code=$?
 test "$code" = 1
