@@ -181,7 +181,7 @@ class. Depths have no limit either.
 
 ## What's proved, and what's tested
 
-Proved, for every plan and seed, of any run that finishes:
+Proved, for every plan, seed and enzyme factor, of any run that finishes:
 - Counts are whole numbers. In a cycle a class's count never falls, and at most doubles. So its yield
   is at most its starting count, doubled once for each cycle.
 - A reaction's copies never use more of any reagent than the plan supplies, and no trial's yield is
@@ -212,6 +212,10 @@ Proved, for every plan and seed, of any run that finishes:
 - No trial passes at a depth below `required_molecules`, or with a class lost if `min_per_class` is
   above 0. If the plan starts with too few molecules, none passes at any depth.
 - `sequencing` changes neither the recommended cycle count nor any count's results.
+- `--enzyme` multiplies every efficiency by its factor, stopping at 1, and changes nothing else in the
+  plan. A factor above 1 never lowers an efficiency, and one below 1 never raises it.
+- All of a report's results come from that one changed plan: every cycle count, every depth, the
+  counts behind a shortfall's line, and both recommendations. A factor of 1 changes none of them.
 
 The proofs start from the plan once it's read, and stop at the results before they're printed. They
 set limits on a trial's counts, and don't say that the counts are right, or that a run finishes. Code
@@ -229,6 +233,7 @@ Only tested:
   JSON, and the exit codes. A script checks that the examples print what's shown above.
 - When a shortfall gets its line, that it's for the most cycles, and working out its two shares.
 - When the planned depth gets its warning, and when the report says that no depth can help.
-- That the same plan and seed give the same report, on any number of cores.
+- Reading `--enzyme`, refusing a bad factor, and writing the factor in both reports.
+- That the same plan, seed and factor give the same report, on any number of cores.
 
 Checked at run time: the plan's ranges as it's read, and overflow and indexes as it runs.

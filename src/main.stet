@@ -1,7 +1,7 @@
 // The command. Only this module reads or prints anything.
 import cli
 import io
-import ./plan { EnzymeFactor }
+import ./plan { EnzymeFactor, Plan }
 import ./reaction
 import ./report
 import ./study
@@ -30,6 +30,40 @@ claim before summary.run_each_trial(simulated, cycles) {
 }
 
 claim never uses reaction.amplify except [summary.run_each_trial]
+
+// A run has one study, of the plan with the command line's seed and enzyme factor.
+claim before study.run_study(simulated) {
+  not study.run_study called and any cli.read<Options>(_, _, _, _, _) returned options {
+    any plan.parse(_) returned written {
+      if options.enzyme is some(factor) {
+        any plan.with_enzyme(given, used) returned changed {
+          identical(given, reseeded(written, options))
+            and used == factor
+            and identical(simulated, changed)
+        }
+      } else {
+        identical(simulated, reseeded(written, options))
+      }
+    }
+  }
+}
+
+// Either report is given that same plan, its study and that factor.
+claim before report.as_text(reported, results, enzyme) {
+  any study.run_study(simulated) returned studied {
+    identical(reported, simulated) and identical(results, studied)
+  } and any cli.read<Options>(_, _, _, _, _) returned options { enzyme == options.enzyme }
+}
+
+claim before report.as_json(reported, results, enzyme) {
+  any study.run_study(simulated) returned studied {
+    identical(reported, simulated) and identical(results, studied)
+  } and any cli.read<Options>(_, _, _, _, _) returned options { enzyme == options.enzyme }
+}
+
+spec fn reseeded(written: Plan, options: Options) -> Plan {
+  Plan { ..written, seed: options.seed else written.seed }
+}
 
 fn main() -> u8 {
   options = cli.read<Options>("copycycles") catch e { return cli.report(e) }
