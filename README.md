@@ -181,59 +181,68 @@ class. Depths have no limit either.
 
 ## What's proved, and what's tested
 
-Proved, for every plan, seed and enzyme factor, of any run that finishes:
+The proofs show that a trial's counts stay within limits, and that the recommendations follow from
+those counts. **That the counts are realistic is only tested.** Code that copied too much or too
+little, lost the wrong share in cleanup, or miscounted duplicates or extra tags could still meet every
+proof, and recommend the wrong cycle count or depth.
+
+The rules below are proved for every plan, seed and enzyme factor, of any run that finishes. They
+start from the plan and options once they're read, and stop at the results before they're printed.
+
+In each trial:
 - Counts are whole numbers. In a cycle a class's count never falls, and at most doubles. So its yield
   is at most its starting count, doubled once for each cycle.
-- A reaction's copies never use more of any reagent than the plan supplies, and no trial's yield is
-  more than the starting molecules and the reagents could make.
+- Copying never uses more of any reagent than the plan supplies, and the yield is never more than the
+  starting molecules and the reagents could make.
 - Each read is counted once, as the first of a starting molecule of its class or as a duplicate. A
   class that has reads shows at least one starting molecule, and never more than it began with. It
   has no more extra tags than duplicates.
-- Cleanup never adds molecules, and no class has more reads than cleanup left of it. A trial's reads
-  total what the plan asked for, or its whole yield if that's less.
+- Cleanup never adds molecules, and no class has more reads than cleanup left of it. The reads total
+  what the plan asked for, or the whole yield if that's less.
 - With no cleanup loss, a class yields at least what it began with. With no cycles or an efficiency
   of 0, it yields no more than that, and has no duplicates. With no chance of a miscopy, there are no
   extra tags.
-- Each tested count has one result, fewest cycles first. Its lowest and highest yields, the number of
-  trials that reach the required yield, and the number that lose each class are those of its trials.
+
+Choosing a cycle count:
+- A plan with a cycle count above 100, or more than 100,000 trials, is never simulated.
+- Each tested count has one result, fewest cycles first. Its lowest and highest yields, "Enough in"
+  and "Lost in" are counted rightly from its trials.
 - The recommendation is the fewest tested cycles whose trials reach the required yield in the
   required share. There's none only if no tested count does, and never one for a yield that the
   reagents couldn't make.
-- A plan with a cycle count above 100, or more than 100,000 trials, is never simulated.
-- The counts behind a shortfall's line are those of the same trials as that count's row: the starting
-  molecules plus the copies made, less those lost in cleanup, are their yield. The copies are never
-  more than the reagents allow.
+- The totals behind the line "After … cycles, the scarcest reagent …" come from the same trials as
+  that count's row, and add up: the starting molecules plus the copies, less those lost in cleanup,
+  are the yield.
 - The scarcest reagent has the least `amount` divided by `per_copy`, and is the first of any that tie.
+
+Choosing a depth:
 - With `sequencing` and a recommended count, each depth and the plan's own `reads` has one result,
-  least first. Otherwise none is tested. A depth's means and classes are exactly those of the plan
-  with `reads` set to it, and the numbers that pass and that meet each goal are those of its trials.
+  least first. Otherwise no depth is tested.
+- A depth's means and classes are exactly those that you'd get by setting `reads` to it. Its "Passed"
+  and its three "met" columns are counted rightly from its trials.
 - The recommended depth is the least tested at which the required share of trials pass, each with the
   yield and all three goals in that same trial. There's none only if no tested depth does.
 - No trial passes at a depth below `required_molecules`, or with a class lost if `min_per_class` is
-  above 0. If the plan starts with too few molecules, none passes at any depth.
+  above 0. None passes at any depth if the goals ask for more molecules than the plan starts with.
 - `sequencing` changes neither the recommended cycle count nor any count's results.
+
+Trying another enzyme:
 - `--enzyme` multiplies every efficiency by its factor, stopping at 1, and changes nothing else in the
   plan. A factor above 1 never lowers an efficiency, and one below 1 never raises it.
-- All of a report's results come from that one changed plan: every cycle count, every depth, the
-  counts behind a shortfall's line, and both recommendations. A factor of 1 changes none of them.
-
-The proofs start from the plan once it's read, and stop at the results before they're printed. They
-set limits on a trial's counts, and don't say that the counts are right, or that a run finishes. Code
-that copied too little, lost too much in cleanup or missed extra tags would still meet them, so only
-the tests would catch it.
+- All of a report's results go by that one factor: every cycle count, every depth, the totals behind
+  the line about the scarcest reagent, and both recommendations. A factor of 1 changes none of them.
 
 Only tested:
-- That the random draws have the right chances, and so that the yields, duplicates and tags are the
-  right numbers and not just possible ones. The draws are compared with textbook distributions, and
-  whole trials with a model that follows every molecule, with its origin and its tag, and every unit
-  of each reagent.
+- That copying, cleanup, miscopied tags and reading happen with the right chances, with or without
+  `--enzyme`. The random draws are compared with textbook distributions, and whole trials with a model
+  that follows every molecule, with its origin and its tag, and every unit of each reagent.
 - That copying slows with the share that's left of the scarcest reagent.
 - That trials don't repeat each other, and that a trial is the same reaction for every cycle count.
-- Reading the plan, the words of a refusal, every mean and percentage, printing the tables and the
-  JSON, and the exit codes. A script checks that the examples print what's shown above.
-- When a shortfall gets its line, that it's for the most cycles, and working out its two shares.
-- When the planned depth gets its warning, and when the report says that no depth can help.
-- Reading `--enzyme`, refusing a bad factor, and writing the factor in both reports.
+- Reading the plan and the options, and refusing bad ones.
+- Every mean and percentage, printing the tables, the JSON and the enzyme factor, and the exit codes.
+  A script checks that the examples print what's shown above.
+- When the report says "More cycles can't help" or "No depth can help", or warns of the planned depth.
+- When it gives the line about the scarcest reagent, and that the line is for the most cycles tested.
 - That the same plan, seed and factor give the same report, on any number of cores.
 
 Checked at run time: the plan's ranges as it's read, and overflow and indexes as it runs.
