@@ -1,10 +1,7 @@
 # Notes
 
 ## Open questions about the spec
-- What should `--enzyme` do when it would take an efficiency above 1, as 1.25 does to 0.95? The ticket
-  says to multiply every efficiency, but a count can at most double in a cycle (rule 1). For now that
-  class's efficiency is 1, as if I'd written 1 in the plan, and dwindling reagents slow it from there.
-  The run isn't refused, and the report doesn't say which classes were held at 1.
+None.
 
 ## Rules that must always hold
 1. Molecule counts are whole numbers. In a cycle they never fall, and at most double.
@@ -69,6 +66,8 @@
 - "No depth can help" goes by the plan's starting counts alone. It isn't said if cleanup is what
   leaves too few.
 - A null for `sequencing`, or for a setting in it, is refused like any other null.
+- An efficiency that `--enzyme` would take above 1 stops there. The run isn't refused, and the report
+  doesn't say which classes were held at 1.
 - An enzyme factor goes by its value, as the required share does: `1.2500` and `125e-2` are both 1.25.
   It can only be given on the command line, and not in a plan.
 - An efficiency times the factor is held to about 16 digits too. If its last one differs from the
