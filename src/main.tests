@@ -594,3 +594,21 @@ test "a report that can't be written gets exit code 3" with scenarios {
     expect process.wait_for_exit(1m) == 3
   })
 }
+
+// One class that copies with an efficiency of 0.9, and one reagent.
+fn one_class(count: Int, cleanup_loss: Str, amount: Str, settings: Str) -> Text {
+  """
+    \{"classes": [\{"name": "a", "count": {count}, "efficiency": 0.9, "cleanup_loss": {cleanup_loss}}],
+     "reagents": [\{"name": "primers", "amount": {amount}}], {settings}}
+    """
+}
+
+test "nearly all of a reagent, or of the molecules, isn't shown as all" with scenarios {
+  with_tool(() => {
+    settings = `"reads": 100, "cycles": [15], "required_yield": 1e6, "required_share": 0.95`
+    result = run_command("-", input: one_class(1000, "0.9999", "1e12", settings))
+    expect result.exit_code == 1
+    expect result.stdout.lines().last()
+      == "After 15 cycles, the scarcest reagent (primers) has >99.9% left, and cleanup loses >99.9% of the molecules."
+  })
+}
