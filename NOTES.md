@@ -57,7 +57,7 @@ None.
   no cleanup loss. Any other shortfall gets the line about the scarcest reagent and the cleanup.
 - That line's reagent has the least `amount` divided by `per_copy`, compared exactly and not in whole
   copies. A tie goes to the first in the plan, and an amount of 0 has 0.0% left.
-- A mean or a percentage that's above 0 is never shown as 0, but as `<0.01` or `<0.1%`.
+- A mean that's above 0 is never shown as 0, but as `<0.01`.
 - A trial has the same reaction and cleanup at every depth, but its reads are drawn afresh. So by
   chance a trial can read fewer starting molecules at a slightly greater depth.
 - A trial's duplicate rate is that of all its classes together, out of the reads that it really got,

@@ -77,6 +77,9 @@ In each cycle, every efficiency is multiplied by the share of the scarcest reage
 | Extra tags | False extra tags: the different tags in the reads, beyond one for each starting molecule read |
 | Of start, Of reads | A class's share of the starting molecules, and of the reads |
 
+Only none is `0.0%`, and only all is `100.0%`. A percentage between 0 and 0.1 is shown as `<0.1%`, and
+one between 99.9 and 100 as `>99.9%`, however near the end it is. The required share is shown exactly.
+
 With no recommendation, the report ends by saying what holds the yield back. If the reagents couldn't
 give it even with no cleanup loss, that's "More cycles can't help". Otherwise it's a line about the
 most cycles tested, such as this one for the example with a required yield of 9e11:

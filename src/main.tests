@@ -343,6 +343,7 @@ test "with no recommended count, sequencing changes neither the text nor the exi
     plan = long_and_short("0.6", required_yield: 9)
     result = run_command("-", input: plan)
     expect result.exit_code == 1 and result == run_command("-", input: without_sequencing(plan))
+    expect result.stdout.ends_with("has >99.9% left, and cleanup loses 0.0% of the molecules.\n")
   })
 }
 

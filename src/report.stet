@@ -8,7 +8,7 @@ import ./plan {
   EnzymeFactor, Plan, copies_allowed, has_too_few_molecules, scarcest_reagent, starting_molecules,
 }
 import ./study { Study, meets_share }
-import ./summary { Summary }
+import ./summary { Means, Summary }
 
 // The factor is left out if there's none. It's a float so that it has no trailing zeros.
 data JsonSettings { seed: Int, trials: Int, enzyme_factor: F64? }
@@ -88,7 +88,7 @@ fn cycles_table(plan: Plan, summaries: [Summary]) -> Text {
       "{summary.trials_reaching_yield}/{plan.trials}",
       format_mean(summary.mean.reads),
       format_mean(summary.mean.duplicates),
-      format_percent(summary.mean.duplicates, summary.mean.reads),
+      duplicate_rate(plan, summary.mean),
       format_mean(summary.mean_lost_classes),
       format_mean(summary.mean.extra_tags),
     ])
@@ -99,14 +99,14 @@ fn cycles_table(plan: Plan, summaries: [Summary]) -> Text {
 
 fn classes_table(plan: Plan, summary: Summary) -> Text {
   var rows: List<List<Text>> = [["Class", "Yield", "Of start", "Of reads", "Dup. rate", "Lost in"]]
-  starting = F64(starting_molecules(plan))
+  starting = starting_molecules(plan)
   for i, class in summary.classes {
     rows.push([
       class.name,
       format_mean(class.mean.yield),
-      format_percent(F64(Int(plan.classes[i].count)), starting),
-      format_percent(class.mean.reads, summary.mean.reads),
-      format_percent(class.mean.duplicates, class.mean.reads),
+      format_percent(Int(plan.classes[i].count), starting),
+      format_percent(class.mean.totals.reads, summary.mean.totals.reads, plan.trials),
+      duplicate_rate(plan, class.mean),
       "{class.trials_lost}/{plan.trials}",
     ])
   }
@@ -125,7 +125,7 @@ fn depths_table(plan: Plan, depths: [DepthSummary]) -> Text {
       tried.depth.with_commas(),
       format_mean(tried.mean.reads),
       format_mean(tried.mean.molecules_read),
-      format_percent(tried.mean.duplicates, tried.mean.reads),
+      duplicate_rate(plan, tried.mean),
       format_mean(tried.mean_lost_classes),
       format_mean(tried.mean.extra_tags),
       "{tried.trials_meeting.molecules}/{plan.trials}",
@@ -153,12 +153,10 @@ fn shortfall(plan: Plan, most_cycles: Summary) -> Text {
 fn what_limits(plan: Plan, summary: Summary) -> Text {
   balance = summary.balance
   reagent = scarcest_reagent(plan.reagents)
-
-  // Subtracting as floats would lose the last few units of a large amount.
   supplied = i128(Int(reagent.amount)) * plan.trials
   unused = supplied - balance.copies * reagent.per_copy
-  left = if supplied == 0 { "0.0%" } else { format_percent(F64(unused), F64(supplied)) }
-  loss = format_percent(F64(balance.removed), F64(balance.starting + balance.copies))
+  left = if supplied == 0 { "0.0%" } else { format_percent(unused, supplied) }
+  loss = format_percent(balance.removed, balance.starting + balance.copies)
   name = printf.replace_control_chars(reagent.name)
   "After {summary.cycles.with_noun("cycle")}, the scarcest reagent ({name}) has {left} left, "
     + "and cleanup loses {loss} of the molecules.\n"
@@ -203,8 +201,16 @@ fn format_mean(mean: F64) -> Text {
   }
 }
 
-fn format_percent(part: F64, whole: F64) -> Text {
-  if whole == 0.0 { return "-" }
-  percent = 100.0 * part / whole
-  if 0.0 < percent < 0.1 { "<0.1%" } else { "{percent.to_fixed(1)}%" }
+fn duplicate_rate(plan: Plan, mean: Means) -> Text {
+  format_percent(mean.totals.duplicates, mean.totals.reads, plan.trials)
+}
+
+// Only none is 0.0%, and only all is 100.0%, which takes whole numbers to judge. Given the number
+// of `trials` that the two are totals of, it rounds as the ratio of their means in the JSON would.
+fn format_percent(part: i128, whole: i128, trials: Int = 1) -> Text {
+  if whole == 0 { return "-" }
+  if 0 < 1000 * part < whole { return "<0.1%" }
+  if 0 < 1000 * (whole - part) < whole { return ">99.9%" }
+  percent = 100.0 * (F64(part) / F64(trials)) / (F64(whole) / F64(trials))
+  "{percent.to_fixed(1)}%"
 }

@@ -4,7 +4,7 @@ import ./plan { Sequencing }
 import ./plans { class, plan_of, reagent }
 import ./quantity { Quantity }
 import ./study { run_study }
-import ./summary { Balance, ClassSummary, Means }
+import ./summary { Balance, ClassSummary, Means, Totals }
 import ./trial { Outcome, run_trial }
 
 // Nothing in this plan is left to chance.
@@ -47,7 +47,7 @@ test "with no recommendation, the classes are those of the most cycles" {
   expect report.contains("Classes after 2 cycles:")
   expect report.ends_with(
     "\nNo recommendation: no tested count reaches a yield of 1,201 in 97.5% of trials.\n"
-      + "After 2 cycles, the scarcest reagent (primer) has 100.0% left, "
+      + "After 2 cycles, the scarcest reagent (primer) has >99.9% left, "
       + "and cleanup loses 7.7% of the molecules.\n"
   )
 }
@@ -134,8 +134,8 @@ test "the shortfall's shares are those of all the trials of the most cycles toge
   outcomes = List.filled_by(7, number => run_trial(plan, number, 5))
   before = outcomes.sum(trial => trial.sum(each => each.before_cleanup))
   after = outcomes.sum(trial => trial.sum(each => each.yield))
-  left = format_percent(F64(7 * 290 - (before - 7 * 3) * 7), F64(7 * 290))
-  loss = format_percent(F64(before - after), F64(before))
+  left = format_percent(7 * 290 - (before - 7 * 3) * 7, 7 * 290)
+  loss = format_percent(before - after, before)
   expect last_line(plan)
     == "After 5 cycles, the scarcest reagent (base) has {left} left, and cleanup loses {loss} of the molecules."
 }
@@ -158,8 +158,24 @@ fn made_up_study() -> (Plan, Study) {
     seed: -9,
   }
 
-  a = Means { yield: 70.5, reads: 40.0, molecules_read: 24.0, duplicates: 16.0, extra_tags: 1.5 }
-  b = Means { yield: 20.25, reads: 10.0, molecules_read: 7.5, duplicates: 2.5, extra_tags: 0.25 }
+  a = Means {
+    yield: 70.5,
+    reads: 40.0,
+    molecules_read: 24.0,
+    duplicates: 16.0,
+    extra_tags: 1.5,
+    totals: Totals { reads: 320, duplicates: 128 },
+  }
+
+  b = Means {
+    yield: 20.25,
+    reads: 10.0,
+    molecules_read: 7.5,
+    duplicates: 2.5,
+    extra_tags: 0.25,
+    totals: Totals { reads: 80, duplicates: 20 },
+  }
+
   summary = Summary {
     cycles: 3,
     trials_reaching_yield: 6,
@@ -171,6 +187,7 @@ fn made_up_study() -> (Plan, Study) {
       molecules_read: 31.5,
       duplicates: 18.5,
       extra_tags: 1.75,
+      totals: Totals { reads: 400, duplicates: 148 },
     },
     mean_lost_classes: 0.625,
     classes: [
@@ -327,16 +344,23 @@ test format_mean {
 }
 
 test "nothing above 0 is shown as 0" {
-  small = F64(each(1..=200)) * each(1e-4, 1e-300)
+  few = each(1..=200)
+  (scale, whole) = each((1e-4, 100_000), (1e-300, Int.max_value()))
+  small = F64(few) * scale
   expect format_mean(small).bytes.any(byte => byte is '1'..='9')
-  expect format_percent(small, 10.0).bytes.any(byte => byte is '1'..='9')
+  expect format_percent(few, whole).bytes.any(byte => byte is '1'..='9')
 }
 
 test format_percent {
-  0.0, 0.0    => "-"
-  0.0, 5.0    => "0.0%"
-  1.0, 5000.0 => "<0.1%"
-  1.0, 3.0    => "33.3%"
+  0, 0                                 => "-"
+  0, 5                                 => "0.0%"
+  1, 5000                              => "<0.1%"
+  1, 1000                              => "0.1%"
+  1, 3                                 => "33.3%"
+  999, 1000                            => "99.9%"
+  999_000_000_000_000_001, 1_000_000_000_000_000_000 => ">99.9%"
+  Int.max_value() - 1, Int.max_value() => ">99.9%"
+  5, 5                                 => "100.0%"
 }
 
 // Whether this is a true way to show the share, going by whole numbers.

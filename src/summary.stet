@@ -6,7 +6,19 @@ import ./plan { Plan, copies_allowed, starting_molecules }
 import ./trial { Outcome, reagents_cover, run_trial }
 
 // An Outcome's counts, averaged over the trials.
-pub data Means { yield: F64, reads: F64, molecules_read: F64, duplicates: F64, extra_tags: F64 }
+pub data Means {
+  yield: F64,
+  reads: F64,
+  molecules_read: F64,
+  duplicates: F64,
+  extra_tags: F64,
+  totals: Totals = Totals {},
+}
+
+pub Means is Json { skip totals }
+
+// The sums behind two of the means, which are too coarse to tell nearly all the reads from all.
+pub data Totals { reads: i128 = 0, duplicates: i128 = 0 }
 
 pub data ClassSummary { name: Text, mean: Means, trials_lost: Count }
 
@@ -169,6 +181,10 @@ fn means_of(outcomes: [Outcome]) -> Means {
     molecules_read: mean_of(outcomes, each => each.molecules_read),
     duplicates: mean_of(outcomes, each => each.duplicates),
     extra_tags: mean_of(outcomes, each => each.extra_tags),
+    totals: Totals {
+      reads: sum_of(outcomes, each => each.reads),
+      duplicates: sum_of(outcomes, each => each.duplicates),
+    },
   }
 }
 

@@ -47,7 +47,14 @@ test "a summary totals the classes and averages the trials" {
     trials_reaching_yield: 1,
     lowest_yield: 29,
     highest_yield: 30,
-    mean: Means { yield: 29.5, reads: 10.0, molecules_read: 7.0, duplicates: 3.0, extra_tags: 1.0 },
+    mean: Means {
+      yield: 29.5,
+      reads: 10.0,
+      molecules_read: 7.0,
+      duplicates: 3.0,
+      extra_tags: 1.0,
+      totals: Totals { reads: 20, duplicates: 6 },
+    },
     mean_lost_classes: 0.5,
     classes: [
       ClassSummary {
@@ -58,6 +65,7 @@ test "a summary totals the classes and averages the trials" {
           molecules_read: 6.0,
           duplicates: 2.5,
           extra_tags: 0.5,
+          totals: Totals { reads: 17, duplicates: 5 },
         },
         trials_lost: 0,
       },
@@ -69,6 +77,7 @@ test "a summary totals the classes and averages the trials" {
           molecules_read: 1.0,
           duplicates: 0.5,
           extra_tags: 0.5,
+          totals: Totals { reads: 3, duplicates: 1 },
         },
         trials_lost: 1,
       },
