@@ -613,3 +613,15 @@ test "nearly all of a reagent, or of the molecules, isn't shown as all" with sce
       == "After 15 cycles, the scarcest reagent (primers) has >99.9% left, and cleanup loses >99.9% of the molecules."
   })
 }
+
+test "a share that the trials can't show gets a warning, as the last line" with scenarios {
+  with_tool(() => {
+    settings = `"reads": 100, "cycles": [10, 11], "required_yield": 4800, "required_share": 0.999`
+    result = run_command("-", input: one_class(10, "0", "1e9", settings))
+    expect result.exit_code == 0
+    expect result.stdout.lines().last_items(2).join("\n") == """
+      Recommended: 10 cycles, the fewest tested that reach a yield of 4,800 in 99.9% of trials.
+      Warning: a share of 99.9% needs at least 1,000 trials, and this run had 100.
+      """
+  })
+}
