@@ -1,6 +1,6 @@
 import ./depth { TrialsMeeting }
 import ./draw { Chance }
-import ./plan { Sequencing }
+import ./plan { Sequencing, Share }
 import ./plans { class, plan_of, reagent }
 import ./quantity { Quantity }
 import ./study { run_study }
@@ -148,6 +148,32 @@ test "a reagent's name can't add a line to the report" {
 
   expect last_line(plan)
     .starts_with("After 1 cycle, the scarcest reagent (5′ primer\u{FFFD}Recommended: 9 cycles) has")
+}
+
+type FewTrials = Int where 1 <= it <= 40
+
+// Then the share asks for every trial, so the run can't tell it from 100%.
+test "a report ends with a warning just when a share below 1 lets no trial fail" (
+  share: Share,
+  trials: FewTrials,
+) {
+  // These have a recommended count, none, a recommended depth, and none.
+  (required_yield, goals) = each(
+    (1, none),
+    (99, none),
+    (1, some(Sequencing { required_molecules: 1 })),
+    (1, some(Sequencing { required_molecules: 99 })),
+  )
+  plan = Plan {
+    ..plan_of([class("a", 5, 0.5)]),
+    required_yield: Quantity(required_yield),
+    required_share: share,
+    trials,
+    sequencing: goals,
+  }
+
+  expect last_line(plan).starts_with("Warning: a share of")
+    == (share < 1 and not meets_share(trials - 1, trials, share))
 }
 
 // No two numbers here are the same, so one can't be printed in another's place.
