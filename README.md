@@ -80,7 +80,7 @@ In each cycle, every efficiency is multiplied by the share of the scarcest reage
 Only none is `0.0%`, and only all is `100.0%`. A percentage between 0 and 0.1 is shown as `<0.1%`, and
 one between 99.9 and 100 as `>99.9%`, however near the end it is. The required share is shown exactly.
 
-With no recommendation, the report ends by saying what holds the yield back. If the reagents couldn't
+With no recommendation, the report goes on to say what holds the yield back. If the reagents couldn't
 give it even with no cleanup loss, that's "More cycles can't help". Otherwise it's a line about the
 most cycles tested, such as this one for the example with a required yield of 9e11:
 
@@ -92,6 +92,18 @@ The scarcest reagent is the one with the least `amount` divided by `per_copy`. W
 mean units left over the trials, as a share of its `amount`. The loss is the molecules that cleanup
 removed, as a share of those there were before it, over all classes and trials. If there's plenty of
 the reagent left, try more cycles. If there's little, add more of it, or improve the cleanup.
+
+A share below 1 needs at least 1 / (1 - share) trials, rounded up: 20 for 0.95, and 1,000 for 0.999.
+With fewer, every trial has to succeed, so the run can't tell that share from 100%. The report's very
+last line then says so, with or without a recommendation, and even if a plan can't have that many:
+
+```text
+Warning: a share of 99.9% needs at least 1,000 trials, and this run had 200.
+```
+
+**Having enough trials for this rule is no guarantee.** A count or a depth whose real share is a
+little too low can still pass by chance, and more trials only make that less likely. A share of 1
+never gets the warning. It changes no exit code, and isn't in the JSON.
 
 ## Choosing a depth
 

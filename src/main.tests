@@ -625,3 +625,52 @@ test "a share that the trials can't show gets a warning, as the last line" with 
       """
   })
 }
+
+fn five_doubled(required_share: Str, trials: Int) -> Text {
+  """
+    \{"classes": [\{"name": "only", "count": 5, "efficiency": 1}],
+     "reagents": [\{"name": "primers", "amount": 9e18}], "reads": 100, "cycles": [1],
+     "required_yield": 10, "required_share": {required_share}, "trials": {trials}}
+    """
+}
+
+test "just enough trials get no warning, and the JSON never has one" with scenarios {
+  with_tool(() => {
+    expect run_command("-", input: five_doubled("0.95", 20)).stdout
+      .ends_with("reach a yield of 10 in 95% of trials.\n")
+    expect run_command("-", input: five_doubled("0.999", 100)).stdout
+      .ends_with("\nWarning: a share of 99.9% needs at least 1,000 trials, and this run had 100.\n")
+    expect run_command("- --json", input: five_doubled("0.999", 100))
+      == run_command("- --json", input: five_doubled("1", 100))
+  })
+}
+
+test "the warning follows a shortfall too" with scenarios {
+  with_tool(() => {
+    plan = five_doubled("0.95", 19).replace(
+      `{"name": "only", "count": 5, "efficiency": 1}`,
+      `{"name": "kept", "count": 1, "efficiency": 1}, `
+        + `{"name": "gone", "count": 9998, "efficiency": 0, "cleanup_loss": 1}`,
+    )
+    expect run_command("-", input: plan) == CommandResult {
+      exit_code: 1,
+      stdout: """
+        Means of 19 trials, with seed 1:
+
+        Cycles  Yield  Enough in  Reads  Duplicates  Dup. rate  Lost classes  Extra tags
+             1   2.00       0/19   2.00        1.00      50.0%          1.00           0
+
+        Classes after 1 cycle:
+
+        Class  Yield  Of start  Of reads  Dup. rate  Lost in
+        kept    2.00     <0.1%    100.0%      50.0%     0/19
+        gone       0    >99.9%      0.0%          -    19/19
+
+        No recommendation: no tested count reaches a yield of 10 in 95% of trials.
+        After 1 cycle, the scarcest reagent (primers) has >99.9% left, and cleanup loses >99.9% of the molecules.
+        Warning: a share of 95% needs at least 20 trials, and this run had 19.
+
+        """,
+    }
+  })
+}

@@ -7,7 +7,7 @@ import ./depth { DepthSummary }
 import ./plan {
   EnzymeFactor, Plan, copies_allowed, has_too_few_molecules, scarcest_reagent, starting_molecules,
 }
-import ./study { Study, meets_share }
+import ./study { Study, meets_share, trials_needed }
 import ./summary { Means, Summary }
 
 // The factor is left out if there's none. It's a float so that it has no trailing zeros.
@@ -66,7 +66,7 @@ pub fn as_text(plan: Plan, study: Study, enzyme: EnzymeFactor? = none) -> Text {
     sections.push(depth_verdict(plan, study))
   }
 
-  sections.join("\n")
+  sections.join("\n") + trials_warning(plan)
 }
 
 fn first_line(plan: Plan, enzyme: EnzymeFactor?) -> Text {
@@ -180,12 +180,21 @@ fn depth_shortfall(plan: Plan) -> Text {
   verdict + "No depth can help: the plan starts with too few molecules.\n"
 }
 
+fn trials_warning(plan: Plan) -> Text {
+  needed = trials_needed(plan.required_share) else return ""
+  if plan.trials >= needed { return "" }
+  "Warning: a share of {required_percent(plan)} needs at least {needed.with_commas()} trials, "
+    + "and this run had {plan.trials.with_commas()}.\n"
+}
+
 fn goal(plan: Plan) -> Text {
   "a yield of {Int(plan.required_yield).with_commas()} in {share_of_trials(plan)}"
 }
 
-fn share_of_trials(plan: Plan) -> Text {
-  "{(plan.required_share * 100).text().without_trailing_zeros()}% of trials"
+fn share_of_trials(plan: Plan) -> Text { "{required_percent(plan)} of trials" }
+
+fn required_percent(plan: Plan) -> Text {
+  "{(plan.required_share * 100).text().without_trailing_zeros()}%"
 }
 
 // Something that happened in any trial is never shown as 0.

@@ -22,6 +22,8 @@ fn report_for(required_yield: Int) -> Text {
   as_text(plan, run_study(plan))
 }
 
+const too_few_trials = "Warning: a share of 97.5% needs at least 40 trials, and this run had 4.\n"
+
 test "the report has every count, the recommended count's classes, and the recommendation" {
   expect report_for(600) == """
     Means of 4 trials, with seed 1:
@@ -38,6 +40,7 @@ test "the report has every count, the recommended count's classes, and the recom
     washed out      0     25.0%      0.0%          -      4/4
 
     Recommended: 1 cycle, the fewest tested that reach a yield of 600 in 97.5% of trials.
+    Warning: a share of 97.5% needs at least 40 trials, and this run had 4.
 
     """
 }
@@ -49,6 +52,7 @@ test "with no recommendation, the classes are those of the most cycles" {
     "\nNo recommendation: no tested count reaches a yield of 1,201 in 97.5% of trials.\n"
       + "After 2 cycles, the scarcest reagent (primer) has >99.9% left, "
       + "and cleanup loses 7.7% of the molecules.\n"
+      + too_few_trials
   )
 }
 
@@ -56,6 +60,7 @@ test "the report says when the reagents put the yield out of reach" {
   expect not report_for((1 << 60) + 400).contains("More cycles can't help")
   expect report_for((1 << 60) + 401).ends_with(
     "More cycles can't help: the reagents run out at 1,152,921,504,606,847,376 molecules.\n"
+      + too_few_trials
   )
 }
 
@@ -174,6 +179,12 @@ test "a report ends with a warning just when a share below 1 lets no trial fail"
 
   expect last_line(plan).starts_with("Warning: a share of")
     == (share < 1 and not meets_share(trials - 1, trials, share))
+}
+
+test "the warning may ask for more trials than a plan can have" {
+  plan = Plan { ..plan_of([class("a", 5, 0.5)]), required_share: 0.999999999, trials: 1000 }
+  expect last_line(plan)
+    == "Warning: a share of 99.9999999% needs at least 1,000,000,000 trials, and this run had 1,000."
 }
 
 // No two numbers here are the same, so one can't be printed in another's place.

@@ -1,7 +1,7 @@
 // Tries every cycle count in a plan, and recommends one. Then does the same for the depths.
 import ./depth { DepthSummary, passing_trials, try_depth }
 import ./draw { Count }
-import ./plan { Plan, PositiveQuantity, Sequencing, Share }
+import ./plan { Plan, PositiveQuantity, Sequencing, Share, TrialCount }
 import ./summary { Summary, run_trials, successes }
 import ./trial { reagents_cover }
 
@@ -171,4 +171,23 @@ spec fn is_good_depth(
 
 pub fn meets_share(passed: Count, trials: Count, share: Share) -> Bool {
   i128(passed) * Share(1).units >= i128(trials) * share.units
+}
+
+// Returns the fewest trials that can tell this share from all of them, or none for a share of 1.
+pub fn trials_needed(share: Share) -> Int? {
+  claim (result is none) == (share == 1)
+
+  // It's 1 / (1 - share), rounded up.
+  spec misses = 1_000_000_000 - share.units
+  claim if result is some(needed) { (needed - 1) * misses < 1_000_000_000 <= needed * misses }
+
+  // With fewer, a single failed trial misses the share. With enough, it doesn't.
+  claim every trials: TrialCount {
+    if result is some(needed) {
+      (trials < needed) == not meets_share(trials - 1, trials, share)
+    }
+  }
+
+  if share == 1 { return none }
+  Share(1).units.ceil_div(Share(1).units - share.units)
 }

@@ -23,6 +23,10 @@ sed 's/"required_yield": 2e10/"required_yield": 9e11/' "$example" | "$PROGRAM" -
 test "$code" = 1
 test "$(tail -n 1 short)" = "$(grep '^After 28 cycles' "$project/README.md")"
 
+# The README's warning of too few trials.
+sed 's/"required_share": 0.95/"required_share": 0.999/' "$example" | "$PROGRAM" - > few
+test "$(tail -n 1 few)" = "$(grep '^Warning: a share' "$project/README.md")"
+
 # The README's choice of a depth, and the same with the rare class required.
 depths=$project/examples/depths.json
 grep -qF "$(sed -n 's/^    \("sequencing": \)/\1/p' "$project/README.md")" "$depths"
