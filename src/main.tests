@@ -674,3 +674,16 @@ test "the warning follows a shortfall too" with scenarios {
     }
   })
 }
+
+test "if a depth only passes with more cycles, the report says so" with scenarios {
+  with_tool(() => {
+    settings = `"reads": 5000, "cycles": [4, 10], "required_yield": 1000, "required_share": 0.95, `
+      + `"sequencing": {"required_molecules": 900}`
+    result = run_command("-", input: one_class(1000, "0.9", "1e9", settings))
+    expect result.exit_code == 4
+    expect result.stdout.lines().last_items(2).join("\n") == """
+      No recommended depth: no tested depth passes in 95% of trials.
+      With 10 cycles, a depth of 5,000 passes in 100/100 trials.
+      """
+  })
+}
