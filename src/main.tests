@@ -687,3 +687,49 @@ test "if a depth only passes with more cycles, the report says so" with scenario
       """
   })
 }
+
+// Cleanup leaves few of these molecules unless they're well copied, and each goal is a close call.
+fn close_call(cycles: Str, required_molecules: Int) -> Text {
+  one_class(
+    12,
+    "0.7",
+    "1e9",
+    """
+      "reads": 24, "cycles": {cycles}, "required_yield": 8, "required_share": 0.6, "trials": 5,
+      "sequencing": \{"depths": [40, 14], "required_molecules": {required_molecules},
+                     "max_duplicate_rate": 0.6}
+      """,
+  )
+}
+
+// Finds the line by hand: it lists each count alone, in turn, until one gets a recommended depth.
+fn line_by_hand(command: Str, counts: [Int], required_molecules: Int) -> Text? {
+  for cycles in counts {
+    alone = run_command("{command} --json", input: close_call("[{cycles}]", required_molecules))
+    report = json.parse(alone.stdout)
+    depth = report.at("recommended_depth").opt_int() else continue
+    for tried in report.at("depths").items() {
+      if tried.at("depth").int() != depth { continue }
+      passing = tried.at("trials_passing").int()
+      return "With {cycles} cycles, a depth of {depth} passes in {passing}/5 trials."
+    }
+  }
+
+  none
+}
+
+type MoleculesWanted = Int where 6 <= it <= 13
+
+test "a report leaves out no usable count, and gives what listing it alone would" (
+  seed: Int,
+  required_molecules: MoleculesWanted,
+  is_worse_enzyme: Bool,
+) with scenarios {
+  with_tool(() => {
+    command = "- --seed {seed}" + if is_worse_enzyme { " --enzyme 0.8" } else { "" }
+    result = run_command(command, input: close_call("[7, 3, 0, 2, 4, 3]", required_molecules))
+    by_hand = line_by_hand(command, [0, 2, 3, 4, 7], required_molecules)
+    expect result.stdout.lines().first_where(line => line.starts_with("With ")).map(Text)
+      == if result.exit_code == 4 { by_hand } else { none }
+  })
+}
