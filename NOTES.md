@@ -24,10 +24,12 @@ None.
 12. Everything in a report goes by the same enzyme factor: every cycle count, every depth, the line
     that explains a shortfall, and both recommendations.
 13. An enzyme factor of 1 changes none of the results.
+14. The line "With … cycles" gives just the depth and the passing trials that I'd get by listing only
+    that count, with the same seed and enzyme factor.
 
 ## Other rules that a user would notice
 - The recommended cycle count goes by yield alone, even if nearly all its reads are duplicates, or
-  it usually loses a class. Only `sequencing` judges the reads, and only at that count.
+  it usually loses a class. Only `sequencing` judges the reads, and it never changes that count.
 - Extra tags are those in the reads beyond one for each starting molecule that was read. So a
   miscopied tag isn't extra if it's the only tag that its molecule was read with.
 - Tags never match by chance: every starting molecule has its own, and every miscopy makes a new one.

@@ -156,9 +156,19 @@ No recommended depth: no tested depth passes in 95% of trials.
 ```
 
 If the goals ask for more molecules than the plan starts with, in all or in some class, it adds "No
-depth can help". With `--json`, the report ends with `recommended_depth`, which is null if there's
-none, and `depths`. Each of those has `depth`, `trials_passing` and `trials_meeting` (`molecules`,
-`duplicates`, `classes`), and then `mean`, `mean_lost_classes` and `classes` as in `results`.
+depth can help". Otherwise it tries the depths at each greater tested count. If one passes in the
+required share, it adds a line with the fewest such cycles, and the least depth that passes there:
+
+```text
+With 10 cycles, a depth of 5,000 passes in 100/100 trials.
+```
+
+That's the depth and the passing trials that you'd get by listing only that count in `cycles`. The
+line changes neither recommendation, and the exit code is still 4. The example has no such count.
+
+With `--json`, there's no such search. That report ends with `recommended_depth`, which is null if
+there's none, and `depths`. Each of those has `depth`, `trials_passing` and `trials_meeting`
+(`molecules`, `duplicates`, `classes`), and then `mean`, `mean_lost_classes` and `classes` as in `results`.
 
 ## Trying another enzyme
 
@@ -192,7 +202,8 @@ billion reads take only about four times as long as a thousand. The time grows w
 × the sum of the cycle counts: the example takes 0.1 s on four cores, and with 2,000 classes about
 80 s. Memory grows with classes × trials and with classes × cycles, and classes have no limit.
 Each depth takes about as long as one more test of the recommended count, and keeps a result for each
-class. Depths have no limit either.
+class. Depths have no limit either. If none passes, the text report may try them all again at every
+greater count, so its time can grow with depths × counts.
 
 ## What's proved, and what's tested
 

@@ -49,7 +49,7 @@ claim before study.run_study(simulated) {
 }
 
 // Either report is given that same plan, its study and that factor.
-claim before report.as_text(reported, results, enzyme) {
+claim before report.as_text(reported, results, enzyme, _) {
   any study.run_study(simulated) returned studied {
     identical(reported, simulated) and identical(results, studied)
   } and any cli.read<Options>(_, _, _, _, _) returned options { enzyme == options.enzyme }
@@ -81,7 +81,7 @@ fn main() -> u8 {
   output = if options.json {
     report.as_json(chosen, results, options.enzyme)
   } else {
-    report.as_text(chosen, results, options.enzyme)
+    report.as_text(chosen, results, options.enzyme, study.find_fallback(chosen, results))
   }
 
   io.write_stdout(output) catch e {

@@ -688,6 +688,65 @@ test "if a depth only passes with more cycles, the report says so" with scenario
   })
 }
 
+// The rare class is too rare to be read until it has been doubled many times.
+fn rare_and_bulk(cycles: Str, required_share: Str) -> Text {
+  """
+    \{"classes": [\{"name": "rare", "count": 1, "efficiency": 1},
+                 \{"name": "bulk", "count": 1e9, "efficiency": 0}],
+     "reagents": [\{"name": "primers", "amount": 9e18}], "reads": 1, "cycles": {cycles},
+     "required_yield": 1, "required_share": {required_share}, "trials": 2,
+     "sequencing": \{"depths": [4000, 2000], "required_molecules": 1, "min_per_class": 1}}
+    """
+}
+
+test "that line has the fewest such cycles and the least depth, and comes before a warning"
+    with scenarios {
+  with_tool(() => {
+    expect run_command("-", input: rare_and_bulk("[25, 0, 1, 24]", "0.7")) == CommandResult {
+      exit_code: 4,
+      stdout: """
+        Means of 2 trials, with seed 1:
+
+        Cycles          Yield  Enough in  Reads  Duplicates  Dup. rate  Lost classes  Extra tags
+             0  1,000,000,001        2/2   1.00           0       0.0%          1.00           0
+             1  1,000,000,002        2/2   1.00           0       0.0%          1.00           0
+            24  1,016,777,216        2/2   1.00           0       0.0%          1.00           0
+            25  1,033,554,432        2/2   1.00           0       0.0%          1.00           0
+
+        Classes after 0 cycles:
+
+        Class          Yield  Of start  Of reads  Dup. rate  Lost in
+        rare            1.00     <0.1%      0.0%          -      2/2
+        bulk   1,000,000,000    >99.9%    100.0%       0.0%      0/2
+
+        Recommended: 0 cycles, the fewest tested that reach a yield of 1 in 70% of trials.
+
+        Reading after 0 cycles:
+
+        Depth  Reads  Molecules  Dup. rate  Lost classes  Extra tags  Molecules met  Dup. met  Classes met  Passed
+            1   1.00       1.00       0.0%          1.00           0            2/2       2/2          0/2     0/2
+        2,000  2,000      2,000       0.0%          1.00           0            2/2       2/2          0/2     0/2
+        4,000  4,000      4,000       0.0%          1.00           0            2/2       2/2          0/2     0/2
+
+        No recommended depth: no tested depth passes in 70% of trials.
+        With 24 cycles, a depth of 2,000 passes in 2/2 trials.
+        Warning: a share of 70% needs at least 4 trials, and this run had 2.
+
+        """,
+    }
+  })
+}
+
+test "there's no such line if no greater count has a depth that passes" with scenarios {
+  with_tool(() => {
+    result = run_command("-", input: rare_and_bulk("[0, 1]", "1"))
+    expect result.exit_code == 4
+    expect result.stdout.ends_with(
+      "No recommended depth: no tested depth passes in 100% of trials.\n"
+    )
+  })
+}
+
 // Cleanup leaves few of these molecules unless they're well copied, and each goal is a close call.
 fn close_call(cycles: Str, required_molecules: Int) -> Text {
   one_class(

@@ -7,7 +7,7 @@ import ./depth { DepthSummary }
 import ./plan {
   EnzymeFactor, Plan, copies_allowed, has_too_few_molecules, scarcest_reagent, starting_molecules,
 }
-import ./study { Study, meets_share, trials_needed }
+import ./study { Fallback, Study, meets_share, trials_needed }
 import ./summary { Means, Summary }
 
 // The factor is left out if there's none. It's a float so that it has no trailing zeros.
@@ -45,7 +45,12 @@ pub fn as_json(plan: Plan, study: Study, enzyme: EnzymeFactor? = none) -> Text {
   json.pretty(encoded) + "\n"
 }
 
-pub fn as_text(plan: Plan, study: Study, enzyme: EnzymeFactor? = none) -> Text {
+pub fn as_text(
+  plan: Plan,
+  study: Study,
+  enzyme: EnzymeFactor? = none,
+  fallback: Fallback? = none,
+) -> Text {
   recommended = study.summaries.first_where(summary => study.recommended_cycles == summary.cycles)
   detailed = recommended else study.summaries[study.summaries.size - 1]
   var sections: List<Text> = [
@@ -63,7 +68,7 @@ pub fn as_text(plan: Plan, study: Study, enzyme: EnzymeFactor? = none) -> Text {
   if not study.depths.is_empty() {
     sections.push("Reading after {detailed.cycles.with_noun("cycle")}:\n")
     sections.push(depths_table(plan, study.depths))
-    sections.push(depth_verdict(plan, study))
+    sections.push(depth_verdict(plan, study, fallback))
   }
 
   sections.join("\n") + trials_warning(plan)
@@ -162,8 +167,8 @@ fn what_limits(plan: Plan, summary: Summary) -> Text {
     + "and cleanup loses {loss} of the molecules.\n"
 }
 
-fn depth_verdict(plan: Plan, study: Study) -> Text {
-  depth = study.recommended_depth else return depth_shortfall(plan)
+fn depth_verdict(plan: Plan, study: Study, fallback: Fallback?) -> Text {
+  depth = study.recommended_depth else return depth_shortfall(plan, fallback)
   verdict = "Recommended depth: {depth.with_commas()}, "
     + "the least tested that passes in {share_of_trials(plan)}.\n"
   planned = study.depths.first_where(tried => tried.depth == Int(plan.reads))
@@ -174,10 +179,16 @@ fn depth_verdict(plan: Plan, study: Study) -> Text {
     + "passes in only {planned.trials_passing}/{plan.trials} trials.\n"
 }
 
-fn depth_shortfall(plan: Plan) -> Text {
+fn depth_shortfall(plan: Plan, fallback: Fallback?) -> Text {
   verdict = "No recommended depth: no tested depth passes in {share_of_trials(plan)}.\n"
-  if not has_too_few_molecules(plan) { return verdict }
-  verdict + "No depth can help: the plan starts with too few molecules.\n"
+  if has_too_few_molecules(plan) {
+    return verdict + "No depth can help: the plan starts with too few molecules.\n"
+  }
+
+  found = fallback else return verdict
+  verdict
+    + "With {found.cycles.with_noun("cycle")}, a depth of {found.depth.with_commas()} "
+    + "passes in {found.trials_passing}/{plan.trials} trials.\n"
 }
 
 fn trials_warning(plan: Plan) -> Text {

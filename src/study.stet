@@ -1,7 +1,7 @@
 // Tries every cycle count in a plan, and recommends one. Then does the same for the depths.
 import ./depth { DepthSummary, passing_trials, try_depth }
 import ./draw { Count }
-import ./plan { Plan, PositiveQuantity, Sequencing, Share, TrialCount }
+import ./plan { Plan, PositiveQuantity, Sequencing, Share, TrialCount, has_too_few_molecules }
 import ./summary { Summary, run_trials, successes }
 import ./trial { reagents_cover }
 
@@ -11,6 +11,9 @@ pub data Study {
   depths: List<DepthSummary> = [],  // one for each tested depth, least first
   recommended_depth: Count? = none,
 }
+
+// A depth that passes with more cycles than were recommended.
+pub data Fallback { cycles: Count, depth: Count, trials_passing: Count }
 
 pub fn run_study(plan: Plan) -> Study uses nothing {
   // `sequencing` changes neither the counts' results nor the recommended count.
@@ -30,6 +33,25 @@ pub fn run_study(plan: Plan) -> Study uses nothing {
   depths = if study.recommended_cycles is some(cycles) { try_depths(plan, cycles) } else { [] }
   recommended_depth = least_passing(plan, depths)
   Study { ..study, depths, recommended_depth }
+}
+
+// If the study recommends a count but no depth, finds the fewest greater tested cycles at which a
+// depth passes, and the least such depth. It's no part of the study, since the JSON doesn't need
+// it.
+pub fn find_fallback(plan: Plan, study: Study) -> Fallback? uses nothing {
+  recommended = study.recommended_cycles else return none
+  if study.recommended_depth is not none or has_too_few_molecules(plan) { return none }
+
+  for cycles in in_order(plan.cycles) {
+    if cycles <= recommended { continue }
+    depths = try_depths(plan, cycles)
+    least = depths.first_where(
+      tried => meets_share(tried.trials_passing, plan.trials, plan.required_share)
+    ) else continue
+    return Fallback { cycles, depth: least.depth, trials_passing: least.trials_passing }
+  }
+
+  none
 }
 
 // Returns a study with no depths.

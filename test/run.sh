@@ -39,6 +39,14 @@ grep -q '^Recommended depth: 300,000,000,' with_depths
 grep -q '^9,223,372,036,854,775,807 .* 40/40  *0/40  *40/40  *0/40$' with_depths
 STET_CORES=1 "$PROGRAM" deep.json | cmp with_depths -
 
+# Cleanup loses a fifth of the starting molecules, so only a count with copies can read nine tenths.
+sequencing='"sequencing": {"depths": [1e9, 1e10, 1e11], "required_molecules": 9e8}'
+plan 1 | sed "s/15, 5,/0, &/; s/\"trials\": 40/&, $sequencing/" > later.json
+code=0
+"$PROGRAM" later.json > later || code=$?
+test "$code" = 4
+test "$(tail -n 1 later)" = 'With 5 cycles, a depth of 10,000,000,000 passes in 40/40 trials.'
+
 # An enzyme factor of 1 changes only the first line.
 "$PROGRAM" deep.json --enzyme 1 > same_enzyme
 sed '1s/:$/ and enzyme factor 1:/' with_depths | cmp same_enzyme -
