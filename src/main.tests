@@ -792,3 +792,16 @@ test "a report leaves out no usable count, and gives what listing it alone would
       == if result.exit_code == 4 { by_hand } else { none }
   })
 }
+
+test "NaN or Infinity is refused with its setting, and what that accepts" with scenarios {
+  with_tool(() => {
+    classes =
+      `{"name": "NaN", "count": 5, "efficiency": 1}, {"name": "b", "count": 5, "efficiency": 1}, `
+        + `{"name": "c", "count": 5, "efficiency": NaN}`
+    expect run_command("-", input: well_supplied(classes, "[1]").replace("\n", ""))
+      == refused(`"classes[2].efficiency": must be a number from 0 to 1`)
+    expect run_command("-", input: five_doubled("1", 100).replace("9e18", "Infinity"))
+      == refused(`"reagents[0].amount": must be a whole number from 0 to 2^63 - 1`)
+    expect run_command("-", input: five_doubled("1", 100).replace("only", "NaN")).exit_code == 0
+  })
+}
