@@ -238,6 +238,7 @@ fn refusal_with(setting: Str, value: Str) -> Text {
 fn values_asked_for(advice: Str) -> List<Text> {
   most = "{Int.max_value()}"
   var values = List<Text>()
+  if advice.contains("null") and not advice.contains("is null") { values.push("null") }
   if advice.contains("a string") { values.push(`"word"`) }
   if advice.contains("number") { values.push("1") }
   if advice.contains("at least") { values.push(most) }
@@ -271,6 +272,14 @@ test "so does the refusal of a value that's nearly right" {
   value =
     each("-1", "-0", "0", "0.5", "1.0", "2", "1e1", "1e30", "9223372036854775808", `"1"`, `""`)
   for (setting, _) in settings { expect_good_advice(setting, value) }
+}
+
+test "so does the refusal of a number that JSON doesn't have" {
+  value = each("NaN", "Infinity", "-Infinity")
+  for (setting, _) in settings {
+    expect refusal_with(setting, value) != "accepted"
+    expect_good_advice(setting, value)
+  }
 }
 
 test "a quantity may have a point, an exponent or quotes" {
