@@ -26,6 +26,7 @@ None.
 13. An enzyme factor of 1 changes none of the results.
 14. The line "With … cycles" gives just the depth and the passing trials that I'd get by listing only
     that count, with the same seed and enzyme factor.
+15. A refused value's message names its setting, and says nothing untrue of it.
 
 ## Other rules that a user would notice
 - The recommended cycle count goes by yield alone, even if nearly all its reads are duplicates, or
@@ -45,8 +46,10 @@ None.
 - If a cycle attempts more copies than the reagents allow, those that are made are chosen at random.
 - A plan needs at least one class, reagent and cycle count, and each class at least one molecule.
   Names can't be blank or repeated, and a setting that isn't known is refused.
-- A refused value gets a message that names its setting, and asks only for something that would be
-  accepted. For a cycle count or `trials`, it gives the limit.
+- A refused value's message asks only for something that would be accepted. For a cycle count or
+  `trials`, it gives the limit.
+- `NaN`, `Infinity` and `-Infinity` are refused like any other value of the wrong kind. Anything else
+  that isn't JSON, such as `nan` or `.5`, is a syntax error, with a position and no setting.
 - The required share is above 0, has at most nine decimal places, and is compared exactly: two
   trials of three don't meet 0.67.
 - The starting molecules and the copies that the reagents allow must total less than 2^63.

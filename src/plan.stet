@@ -67,15 +67,40 @@ pub Plan is Json { null_is_none = false }
 // Refuses a name that it doesn't know, so that a misspelled setting can't fall back to its default.
 pub fn parse(source: [u8]) -> Plan {
   json.decode_strict<Plan>(source) catch e {
-    if e.cause is not :invalid { fail e }
-    fail json.Error { ..e, reason: advice_for(e.path) else e.reason }
+    if cut_at_non_finite(source, e) is some(cut) {
+      _ = json.decode_strict<Plan>(cut) catch located { fail with_advice(located) }
+    }
+
+    fail with_advice(e)
   }
+}
+
+// NaN and Infinity aren't JSON, so the reader stops at one without saying which setting has it. If
+// that's the error, this returns the plan as far as there, with `true` in its place. No setting
+// accepts that, so reading it again names the setting, and says what it must be.
+fn cut_at_non_finite(source: [u8], e: json.Error) -> Text? {
+  if e.cause is not :not_json { return none }
+  at = try e.offset
+  if not ["NaN", "Infinity", "-Infinity"].any(word => source[at..].starts_with(word)) {
+    return none
+  }
+
+  // If no value belongs there, the plan can't be completed, and gets a plain syntax error.
+  before = source[..at].utf8_lossy().trim_prefix("\u{FEFF}")
+  json.complete_partial("{before} true ") else "{before}?"
+}
+
+fn with_advice(take e: json.Error) -> json.Error {
+  if e.cause is not :invalid { return e }
+  reason = advice_for(e) else return e
+  json.Error { ..e, reason }
 }
 
 // Says what a setting must be, where the JSON reader's own words would mislead. That reader takes a
 // Quantity for a string and doesn't know its range, and it refuses 1e6 or twenty digits without
-// giving the limit. A path looks like `classes[1].count`.
-fn advice_for(path: Str) -> LogLine? {
+// giving the limit. It asks for just "a number" in place of a value of another kind.
+fn advice_for(e: json.Error) -> LogLine? {
+  path = e.path  // such as `classes[1].count`
   from_one: LogLine = "must be a whole number from 1 to 2^63 - 1"
   match path.cut_last('.').1 else path {
     "count" | "reads" => from_one
@@ -85,6 +110,15 @@ fn advice_for(path: Str) -> LogLine? {
     "trials" => "must be a whole number from 1 to {max_trials}, with no point or exponent"
     _ if path.starts_with("cycles[") =>
       "must be a whole number from 0 to {max_cycles}, with no point or exponent"
+    "per_copy" if e.has_wrong_form() => "{from_one}, with no point or exponent"
+    "seed" if e.has_wrong_form() =>
+      "must be a whole number from -2^63 to 2^63 - 1, with no point or exponent"
+    "efficiency" | "cleanup_loss" | "tag_miscopy_chance" if e.has_wrong_form() =>
+      "must be a number from 0 to 1"
+    "required_share" if e.has_wrong_form() =>
+      "must be a number more than 0 and at most 1, with at most 9 digits after the point"
+    "max_duplicate_rate" if e.has_wrong_form() =>
+      "must be a number from 0 to 1, with at most 9 digits after the point"
     else => none
   }
 }

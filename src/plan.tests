@@ -282,6 +282,48 @@ test "so does the refusal of a number that JSON doesn't have" {
   }
 }
 
+fn refusal_of_nan(setting: Str) -> Text {
+  refusal_with(setting, "NaN").trim_prefix("\"{setting}\": ")
+}
+
+test refusal_of_nan {
+  "classes[0].name"               => "must be a string"
+  "classes[0].cleanup_loss"       => "must be a number from 0 to 1"
+  "tag_miscopy_chance"            => "must be a number from 0 to 1"
+  "reagents[0].per_copy"          => "must be a whole number from 1 to 2^63 - 1, with no point or exponent"
+  "seed"                          => "must be a whole number from -2^63 to 2^63 - 1, with no point or exponent"
+  "required_share"                => "must be a number more than 0 and at most 1, with at most 9 digits after the point"
+  "sequencing.max_duplicate_rate" => "must be a number from 0 to 1, with at most 9 digits after the point"
+}
+
+test "the least seed that a refusal asks for is accepted" {
+  expect refusal_with("seed", "{Int.min_value()}") == "accepted"
+}
+
+test "NaN in place of a list or an object is refused by name too" {
+  expect refusal("[2, 4]", "NaN") == `"cycles": must be a list`
+  expect refusal_of_added(`"sequencing": Infinity`) == `"sequencing": must be an object`
+  expect refusal(`"classes": [`, `"classes": [NaN, `) == `"classes[0]": must be an object`
+}
+
+test "the first NaN is found, whatever the names and whatever follows it" (name: Name) {
+  source = each("", "\u{FEFF}")
+    + sample.replace("899", "NaN").replace("0.6", "NaN").replace("0.95", "0.95,")
+  for quoted in [json.quote(name), json.quote("\"]} NaN, \\")] {
+    expect parse(source.replace(`"easy"`, quoted)) fails json.Error {
+      path: "classes[1].efficiency",
+      ..,
+    }
+  }
+}
+
+test "NaN where no value belongs is a syntax error" {
+  expect refusal(`"reads": 50`, `"reads": 50 NaN`)
+    == "must be JSON, but has a syntax error at line 7, column 15"
+  expect refusal(`"reads"`, "NaN") == "must be JSON, but has a syntax error at line 7, column 3"
+  expect refusal("hard", `\NaN`) == "must be JSON, but has a syntax error at line 4, column 16"
+}
+
 test "a quantity may have a point, an exponent or quotes" {
   value = each("2500", "2500.0", "2.5e3", "25000E-1", `"2500"`, `"2.5e3"`, `"\u00325e2"`)
   expect parse(sample.replace(`"reads": 50`, "\"reads\": {value}")).reads == 2500
