@@ -150,6 +150,14 @@ test sequencing_refusal {
   `"max_duplicate_rate": 0.4500000001` => `"sequencing.max_duplicate_rate": must have at most 9 digits after the point`
 }
 
+test "a rate or a share with too many digits is told so, with or without an exponent" {
+  rate = each("3.3333333333333335e-05", "0.000033333333333333335", "1E-10", "1e-999")
+  expect sequencing_refusal("\"max_duplicate_rate\": {rate}")
+    == `"sequencing.max_duplicate_rate": must have at most 9 digits after the point`
+  expect refusal("0.95", "9.500000001e-1")
+    == `"required_share": must have at most 9 digits after the point`
+}
+
 test "a cycle count is from 0 to 100, and the refusal says so however it's written" {
   expect parse(sample.replace("[2, 4]", "[100, 0]")).cycles == [100, 0]
 
