@@ -332,6 +332,81 @@ test "NaN where no value belongs is a syntax error" {
   expect refusal("hard", `\NaN`) == "must be JSON, but has a syntax error at line 4, column 16"
 }
 
+// Returns the least and the greatest number that README.md lets this setting have.
+fn range_of(setting: Str) -> (Text, Text) {
+  most = "{Int.max_value()}"
+  match setting.cut_last('.').1 else setting {
+    "efficiency" | "cleanup_loss" | "tag_miscopy_chance" | "max_duplicate_rate" => ("0", "1")
+    "required_share" => ("1e-9999", "1")
+    "cycles[0]" => ("0", "100")
+    "trials" => ("1", "100000")
+    "seed" => ("{Int.min_value()}", most)
+    "count" | "per_copy" | "reads" | "depths[0]" => ("1", most)
+    else => ("0", most)
+  }
+}
+
+fn is_below(a: Str, b: Str) -> Bool {
+  (some(left), some(right)) = (json.Number.of(a), json.Number.of(b)) else panic("both are numbers")
+  left.compare(right) == -1
+}
+
+// Whether the number breaks any of the rules that this advice gives. Its value has `places` digits
+// after the point.
+fn breaks(advice: Str, setting: Str, number: Str, places: Int) -> Bool {
+  (least, greatest) = range_of(setting)
+  gives_range =
+    ["out of range", " to ", "at least", "more than"].any(words => advice.contains(words))
+  rules = [
+    gives_range and (is_below(number, least) or is_below(greatest, number)),
+    advice.contains("at most 9 digits") and places > 9,
+    advice.contains("whole number") and places > 0,
+    (advice.contains("no point") or advice.contains("without a point")) and number.has('.'),
+    advice.contains("exponent") and number.has('e'),
+    advice.contains("minus sign") and number.starts_with("-"),
+    advice == "must be a string",
+  ]
+  rules.has(true)
+}
+
+type Digits = Int where it >= 0
+type Zeros = Int where 0 <= it <= 25
+type Exponent = Int where -50 <= it <= 25
+
+test "a refused number breaks a rule that its message gives, however it's written" (
+  is_negative: Bool,
+  digits: Digits,
+  zeros: Zeros,
+  after_point: Zeros,
+  exponent: Exponent?,
+) {
+  padded = "{digits}{"0".repeat(zeros)}".pad_start(after_point + 1, '0')
+  whole = padded[..padded.size - after_point]
+  var number: Text = if is_negative { "-" } else { "" }
+  number.add(if digits == 0 { "0" } else { whole })
+  if after_point > 0 { number.add(".{padded.last_bytes(after_point)}") }
+  if exponent is some(power) { number.add("e{power}") }
+
+  places = if padded.bytes.find_last_where(digit => digit != '0') is some(last) {
+    last + 1 - whole.size - (exponent else 0)
+  } else {
+    0
+  }
+
+  var untrue = List<Text>()
+  for (setting, _) in settings {
+    message = refusal_with(setting, number)
+    advice = message.strip_prefix("\"{setting}\": ") else {
+      expect message == "accepted"
+      continue
+    }
+
+    if not breaks(advice, setting, number, places) { untrue.push("{number} in {message}") }
+  }
+
+  expect untrue == []
+}
+
 test "a quantity may have a point, an exponent or quotes" {
   value = each("2500", "2500.0", "2.5e3", "25000E-1", `"2500"`, `"2.5e3"`, `"\u00325e2"`)
   expect parse(sample.replace(`"reads": 50`, "\"reads\": {value}")).reads == 2500
