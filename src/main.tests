@@ -410,6 +410,13 @@ test "a duplicate rate that's written as a percentage is refused" with scenarios
   })
 }
 
+test "a duplicate rate with too many digits is refused for that" with scenarios {
+  with_tool(() => {
+    expect run_command("-", input: each("", "\u{FEFF}") + long_and_short("3.3333333333333335e-05"))
+      == refused(`"sequencing.max_duplicate_rate": must have at most 9 digits after the point`)
+  })
+}
+
 // The reagents never noticeably dwindle, and both trials must reach the yield.
 fn well_supplied(classes: Str, cycles: Str, required_yield: Int = 14) -> Text {
   """

@@ -158,6 +158,15 @@ test "a rate or a share with too many digits is told so, with or without an expo
     == `"required_share": must have at most 9 digits after the point`
 }
 
+test refusal_with {
+  "required_share", "1e30"           => `"required_share": is out of range`
+  "required_share", "0e-99"          => `"required_share": must be more than 0 and at most 1`
+  "required_share", "9.50000001e-1"  => "accepted"
+  "reagents[0].amount", "-0.0"       => `"reagents[0].amount": must be a whole number from 0 to 2^63 - 1, with no minus sign`
+  "reagents[0].per_copy", "2.5e3"    => `"reagents[0].per_copy": must be a whole number from 1 to 2^63 - 1, with no point or exponent`
+  "seed", "50000000000000000000e-19" => `"seed": must be a whole number from -2^63 to 2^63 - 1, with no point or exponent`
+}
+
 test "a cycle count is from 0 to 100, and the refusal says so however it's written" {
   expect parse(sample.replace("[2, 4]", "[100, 0]")).cycles == [100, 0]
 
