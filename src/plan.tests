@@ -299,6 +299,14 @@ test "so does the refusal of a number that JSON doesn't have" {
   }
 }
 
+test "so does the refusal of a string with half a character" {
+  value = each(`"\ud800"`, `"a\udc00"`)
+  for (setting, _) in settings {
+    expect refusal_with(setting, value) != "accepted"
+    expect_good_advice(setting, value)
+  }
+}
+
 fn refusal_of_nan(setting: Str) -> Text {
   refusal_with(setting, "NaN").trim_prefix("\"{setting}\": ")
 }
