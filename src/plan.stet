@@ -1,5 +1,6 @@
 // What the lab supplies. These types are also the format of a plan file, and hold all of its rules.
 import json { Json }
+import system
 import ./draw { Chance, Count }
 import ./quantity { Quantity }
 
@@ -93,8 +94,12 @@ fn cut_at_non_finite(source: [u8], e: json.Error) -> Text? {
 
 fn with_advice(take e: json.Error, source: [u8]) -> json.Error {
   if e.cause is not :invalid { return e }
-  reason = advice_for(e, e.offset.map(at => number_at(source, at)) else "") else return e
-  json.Error { ..e, reason }
+  reason = advice_for(e, e.offset.map(at => number_at(source, at)) else "") else e.reason
+  advised = json.Error { ..e, reason }
+
+  // The reader hides the setting's name for a string that has half of a surrogate pair.
+  if e.logged_path() != "*" { return advised }
+  advised.with_logged_path(system.unquoted_line(e.path))
 }
 
 // Returns the number that's written there, which is empty for a value of another kind.
