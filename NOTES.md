@@ -52,7 +52,9 @@ None.
   that isn't JSON, such as `nan` or `.5`, is a syntax error, with a position and no setting.
 - The required share is above 0, has at most nine decimal places, and is compared exactly: two
   trials of three don't meet 0.67.
-- The starting molecules and the copies that the reagents allow must total less than 2^63.
+- The starting molecules and the copies that the reagents allow must total less than 2^63. That
+  refusal is of the whole plan, so it names no one setting.
+- A count, an amount or another quantity can't have a minus sign, even as `-0`.
 - If the system refuses it more memory, the program stops with exit code 102. A system that grants
   more than it has may kill the program instead.
 - Chances and means are held to about 16 digits, so a mean above 9e15 can be off in its last ones.

@@ -62,7 +62,8 @@ from 0 to 1. `count`, `amount`, `reads` and `required_yield` are whole, and may 
 | `sequencing` | Depths to try, and goals for the reads: see [Choosing a depth](#choosing-a-depth) | none |
 
 A plan with a cycle count above 100, or more than 100,000 trials, is refused before anything is
-simulated, with a message that gives the setting and its limit.
+simulated, with a message that gives the setting and its limit. So is one with `NaN`, `Infinity` or
+`-Infinity` in any setting, with a message that says what that setting accepts.
 
 In each cycle, every efficiency is multiplied by the share of the scarcest reagent that's left.
 
@@ -240,6 +241,8 @@ Choosing a cycle count:
   that count's row, and add up: the starting molecules plus the copies, less those lost in cleanup,
   are the yield.
 - The scarcest reagent has the least `amount` divided by `per_copy`, and is the first of any that tie.
+- The trials that a share below 1 needs are 1 / (1 - share), rounded up. That's the fewest at which
+  one trial can fail and the share still be met.
 
 Choosing a depth:
 - With `sequencing` and a recommended count, each depth and the plan's own `reads` has one result,
@@ -251,12 +254,17 @@ Choosing a depth:
 - No trial passes at a depth below `required_molecules`, or with a class lost if `min_per_class` is
   above 0. None passes at any depth if the goals ask for more molecules than the plan starts with.
 - `sequencing` changes neither the recommended cycle count nor any count's results.
+- The numbers for the line "With … cycles" are found just when a count is recommended, no depth is,
+  and a tested depth passes at a greater tested count. They're the fewest such cycles, the least such
+  depth, and its passing trials. If listing only that count recommends it, the depth and the passing
+  trials are the same there.
 
 Trying another enzyme:
 - `--enzyme` multiplies every efficiency by its factor, stopping at 1, and changes nothing else in the
   plan. A factor above 1 never lowers an efficiency, and one below 1 never raises it.
 - All of a report's results go by that one factor: every cycle count, every depth, the totals behind
-  the line about the scarcest reagent, and both recommendations. A factor of 1 changes none of them.
+  the line about the scarcest reagent, the line "With … cycles", and both recommendations. A factor
+  of 1 changes none of them.
 
 Only tested:
 - That copying, cleanup, miscopied tags and reading happen with the right chances, with or without
@@ -264,10 +272,12 @@ Only tested:
   that follows every molecule, with its origin and its tag, and every unit of each reagent.
 - That copying slows with the share that's left of the scarcest reagent.
 - That trials don't repeat each other, and that a trial is the same reaction for every cycle count.
-- Reading the plan and the options, and refusing bad ones.
+- That the count in the line "With … cycles" is recommended if it's the only one listed.
+- Reading the plan and the options, and refusing bad ones with a true message that names the setting.
 - Every mean and percentage, printing the tables, the JSON and the enzyme factor, and the exit codes.
   A script checks that the examples print what's shown above.
-- When the report says "More cycles can't help" or "No depth can help", or warns of the planned depth.
+- When the report says "More cycles can't help" or "No depth can help", or warns of the planned depth or
+  of too few trials.
 - When it gives the line about the scarcest reagent, and that the line is for the most cycles tested.
 - That the same plan, seed and factor give the same report, on any number of cores.
 

@@ -1,7 +1,7 @@
 // Reads the trials of one cycle count to one depth, and judges each by the plan's goals.
 import json { Json }
 import ./draw { Count }
-import ./plan { Plan, PositiveQuantity, Rate, Sequencing, has_too_few_molecules }
+import ./plan { CycleCounts, Plan, PositiveQuantity, Rate, Sequencing, has_too_few_molecules }
 import ./summary { ClassSummary, Means, Summary, run_each_trial, run_trials, summarize }
 import ./trial { Outcome, run_trial }
 
@@ -80,6 +80,18 @@ pub proof fn no_poor_trial_passes(
 
   prove outcomes.sum(each => each.molecules_read) <= plan.classes.sum(class => Int(class.count))
   prove every i in 0..plan.classes.size { Int(goals.min_per_class) <= Int(plan.classes[i].count) }
+}
+
+// A depth's trials don't depend on which counts are listed.
+pub proof fn listed_counts_dont_matter(
+  plan: Plan,
+  goals: Sequencing,
+  cycles: Count,
+  depth: PositiveQuantity,
+  listed: CycleCounts,
+) {
+  claim passing_trials(Plan { ..plan, cycles: listed }, goals, cycles, depth)
+    == passing_trials(plan, goals, cycles, depth)
 }
 
 // How many of the plan's trials have the yield and every goal, if `reads` is set to this depth.

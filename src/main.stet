@@ -55,6 +55,13 @@ claim before report.as_text(reported, results, enzyme, _) {
   } and any cli.read<Options>(_, _, _, _, _) returned options { enzyme == options.enzyme }
 }
 
+// The text's line about more cycles comes from that plan and study too.
+claim before report.as_text(reported, results, _, fallback) {
+  any study.find_fallback(searched, studied) returned found {
+    identical(searched, reported) and identical(studied, results) and found == fallback
+  }
+}
+
 claim before report.as_json(reported, results, enzyme) {
   any study.run_study(simulated) returned studied {
     identical(reported, simulated) and identical(results, studied)

@@ -1,7 +1,9 @@
 // Tries every cycle count in a plan, and recommends one. Then does the same for the depths.
-import ./depth { DepthSummary, passing_trials, try_depth }
+import ./depth { DepthSummary, listed_counts_dont_matter, passing_trials, try_depth }
 import ./draw { Count }
-import ./plan { Plan, PositiveQuantity, Sequencing, Share, TrialCount, has_too_few_molecules }
+import ./plan {
+  CycleCount, Plan, PositiveQuantity, Sequencing, Share, TrialCount, has_too_few_molecules,
+}
 import ./summary { Summary, run_trials, successes }
 import ./trial { reagents_cover }
 
@@ -39,6 +41,32 @@ pub fn run_study(plan: Plan) -> Study uses nothing {
 // depth passes, and the least such depth. It's no part of the study, since the JSON doesn't need
 // it.
 pub fn find_fallback(plan: Plan, study: Study) -> Fallback? uses nothing {
+  claim if result is some(found) {
+    study.recommended_cycles is some(recommended)
+      and study.recommended_depth is none
+      and plan.cycles.has(found.cycles)
+      and found.cycles > recommended
+      and plan.sequencing is some(goals)
+      and is_least_passing(plan, goals, found.cycles, found.depth)
+      and any depth in goals.depths + [plan.reads] {
+        Int(depth) == found.depth
+          and found.trials_passing == passing_trials(plan, goals, found.cycles, depth)
+      }
+  }
+
+  // No greater count with a good depth is overlooked. With too few molecules there's none to find,
+  // as `no_poor_trial_passes` shows.
+  claim if plan.sequencing is some(goals)
+      and study.recommended_cycles is some(recommended)
+      and study.recommended_depth is none
+      and not has_too_few_molecules(plan) {
+    every tested in plan.cycles {
+      if tested > recommended and not is_least_passing(plan, goals, tested, none) {
+        result is some(found) and found.cycles <= tested
+      }
+    }
+  }
+
   recommended = study.recommended_cycles else return none
   if study.recommended_depth is not none or has_too_few_molecules(plan) { return none }
 
@@ -52,6 +80,38 @@ pub fn find_fallback(plan: Plan, study: Study) -> Fallback? uses nothing {
   }
 
   none
+}
+
+// Listing only a fallback's count gives the same depth and passing trials. That the count is then
+// recommended is only tested, since it takes a trial's yield to be the same at every depth.
+pub proof fn fallback_is_as_if_listed_alone(
+  plan: Plan,
+  study: Study,
+  found: Fallback,
+  cycles: CycleCount,
+) {
+  require find_fallback(plan, study) == found, found.cycles == cycles
+
+  spec listed = Plan { ..plan, cycles: [cycles] }
+  spec alone = run_study(listed)
+
+  require alone.recommended_cycles is not none
+
+  claim alone.recommended_depth == found.depth
+  claim any tried in alone.depths {
+    tried.depth == found.depth and tried.trials_passing == found.trials_passing
+  }
+
+  goals = plan.sequencing else return
+  prove alone.recommended_cycles == cycles
+  prove every depth in goals.depths + [plan.reads] {
+    passing_trials(listed, goals, cycles, depth) == passing_trials(plan, goals, cycles, depth)
+  } by {
+    listed_counts_dont_matter(plan, goals, cycles, depth, [cycles])
+  }
+
+  prove is_least_passing(listed, goals, cycles, alone.recommended_depth)
+  prove is_least_passing(listed, goals, cycles, found.depth)
 }
 
 // Returns a study with no depths.
