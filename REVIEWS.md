@@ -98,3 +98,7 @@ These are new, and none breaks a stated rule. The six above are still open.
    tag is never extra. So examples/library.json with `"tag_miscopy_chance": 0.1` and `"reads": 1000`
    shows 0.52 extra tags at 16 cycles, though about half of the reads would have a wrong tag. That's
    right for counting molecules, but could be taken to mean that the tags are accurate.
+
+## Since these reviews
+Both bugs are fixed. The owner answered yes to questions 3 and 7, and no to question 8, and the report
+now follows those answers. The other six are settled by keeping the program's behavior.
