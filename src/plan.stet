@@ -115,12 +115,11 @@ fn advice_for(e: json.Error, number: [u8]) -> LogLine? {
   from_zero: LogLine = "must be a whole number from 0 to 2^63 - 1"
   is_called_out_of_range = e.reason == "is out of range"
   is_from_zero_to_one = number.to_float() is some(value) and 0.0 <= value <= 1.0
+  is_minus_zero = number.starts_with("-") and number.to_float() == 0.0
   match path.cut_last('.').1 else path {
     "count" | "reads" => from_one
     _ if path.starts_with("sequencing.depths[") => from_one
-    "amount" | "required_yield" | "required_molecules" | "min_per_class" => if number.starts_with(
-      "-"
-    ) and number.to_float() == 0.0 {
+    "amount" | "required_yield" | "required_molecules" | "min_per_class" => if is_minus_zero {
       "{from_zero}, with no minus sign"
     } else {
       from_zero
