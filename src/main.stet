@@ -1,7 +1,8 @@
 // The command. Only this module reads or prints anything.
 import cli
 import io
-import ./plan { EnzymeFactor, Plan }
+import ./enzyme { EnzymeFactor, with_enzyme }
+import ./plan { Plan }
 import ./reaction
 import ./report
 import ./study
@@ -36,7 +37,7 @@ claim before study.run_study(simulated) {
   not study.run_study called and any cli.read<Options>(_, _, _, _, _) returned options {
     any plan.parse(_) returned written {
       if options.enzyme is some(factor) {
-        any plan.with_enzyme(given, used) returned changed {
+        any with_enzyme(given, used) returned changed {
           identical(given, reseeded(written, options))
             and used == factor
             and identical(simulated, changed)
@@ -83,7 +84,7 @@ fn main() -> u8 {
   }
 
   if options.seed is some(seed) { chosen.seed = seed }
-  if options.enzyme is some(factor) { chosen = plan.with_enzyme(chosen, factor) }
+  if options.enzyme is some(factor) { chosen = with_enzyme(chosen, factor) }
   results = study.run_study(chosen)
   output = if options.json {
     report.as_json(chosen, results, options.enzyme)

@@ -1,8 +1,9 @@
 // What the lab supplies. These types are also the format of a plan file, and hold all of its rules.
 import json { Json }
 import system
-import ./draw { Chance, Count }
+import ./draw { Chance }
 import ./quantity { Quantity }
+import ./reagents { copies_allowed }
 
 const max_cycles = 100
 const max_trials = 100_000
@@ -17,9 +18,6 @@ pub type Name = Text where not it.is_blank(), "can't be blank"
 // A decimal and not a float, so that 7 trials of 100 are exactly 0.07.
 pub type Share = Decimal(9) where 0 < it <= 1
 pub type Rate = Decimal(9) where 0 <= it <= 1
-
-// How well an enzyme copies, compared with the one that the plan was written for.
-pub type EnzymeFactor = Decimal(3) where 0 <= it <= 2
 
 pub data Class {
   name: Name,
@@ -143,36 +141,6 @@ fn advice_for(e: json.Error, number: [u8]) -> LogLine? {
   }
 }
 
-// Returns the plan with every efficiency multiplied by the factor.
-pub fn with_enzyme(take plan: Plan, factor: EnzymeFactor) -> Plan {
-  // Only the efficiencies change.
-  claim identical(result, Plan { ..old plan, classes: result.classes })
-  claim result.classes.size == (old plan).classes.size
-  claim every i, class in (old plan).classes {
-    identical(result.classes[i], Class { ..class, efficiency: result.classes[i].efficiency })
-  }
-
-  claim every i, class in (old plan).classes {
-    result.classes[i].efficiency == min(class.efficiency * F64(factor), 1.0)
-  }
-
-  claim if factor == 1 { identical(result, old plan) }
-
-  if factor == 1 { return plan }
-  classes =
-    plan.classes.map(class => Class { ..class, efficiency: scaled(class.efficiency, factor) })
-  Plan { ..plan, classes }
-}
-
-// An efficiency stops at 1, since no enzyme copies a molecule more than once in a cycle.
-fn scaled(efficiency: Chance, factor: EnzymeFactor) -> Chance {
-  // A better enzyme never makes a class copy worse, nor a worse one better.
-  claim if factor >= 1 { result >= efficiency }
-  claim if factor <= 1 { result <= efficiency }
-
-  min(efficiency * F64(factor), 1.0)
-}
-
 pub fn starting_molecules(plan: Plan) -> Int { plan.classes.sum(class => Int(class.count)) }
 
 // Whether the goals ask for more starting molecules than there are to read.
@@ -180,42 +148,6 @@ pub fn has_too_few_molecules(plan: Plan) -> Bool {
   goals = plan.sequencing else return false
   Int(goals.required_molecules) > starting_molecules(plan)
     or plan.classes.any(class => Int(goals.min_per_class) > Int(class.count))
-}
-
-// Returns how many copies can be made before the scarcest reagent runs out.
-pub fn copies_allowed(reagents: Reagents) -> Count {
-  claim every reagent in reagents { result * reagent.per_copy <= Int(reagent.amount) }
-  claim any reagent in reagents { (result + 1) * reagent.per_copy > Int(reagent.amount) }
-
-  scarcest = reagents.min_by(Reagent.copies) else panic("there's at least one reagent")
-  scarcest.copies()
-}
-
-fn Reagent.copies(self) -> Count { Int(@amount) / @per_copy }
-
-// Returns the reagent with the least `amount` divided by `per_copy`, not rounded to whole copies.
-pub fn scarcest_reagent(reagents: Reagents) -> Reagent {
-  claim every other in reagents {
-    Int(result.amount) * other.per_copy <= Int(other.amount) * result.per_copy
-  }
-
-  // A tie goes to the first.
-  claim any at in 0..reagents.size {
-    reagents[at] == result and every earlier in reagents[..at] {
-      Int(result.amount) * earlier.per_copy < Int(earlier.amount) * result.per_copy
-    }
-  }
-
-  var scarcest = 0
-  for at, reagent in reagents {
-    if reagent.is_scarcer_than(reagents[scarcest]) { scarcest = at }
-  }
-
-  reagents[scarcest]
-}
-
-fn Reagent.is_scarcer_than(self, other: Reagent) -> Bool {
-  i128(Int(@amount)) * other.per_copy < i128(Int(other.amount)) * @per_copy
 }
 
 // Whether the tube's total fits in an Int even once the reagents are all used.

@@ -1,5 +1,3 @@
-import ./plans
-
 const sample = """
   \{
     "classes": [
@@ -63,10 +61,6 @@ test "depths and numbers of molecules are written as other quantities are" {
   }
 }
 
-test "the scarcest reagent sets the number of copies" {
-  expect copies_allowed(parse(sample).reagents) == 299
-}
-
 // The sample starts with 10 molecules of one class, and 5 of another.
 fn has_too_few(required: Int, per_class: Int) -> Bool {
   goals = "\{\"required_molecules\": {required}, \"min_per_class\": {per_class}}"
@@ -77,22 +71,6 @@ test has_too_few {
   15, 5 => false
   16, 0 => true
   0, 6  => true
-}
-
-// Each reagent is an amount and its units for a copy, and is named by its position.
-fn scarcest_of(reagents: [(Int, Int)]) -> Text {
-  scarcest_reagent(List.filled_by(reagents.size, i => {
-    Reagent { name: "{i}", amount: Quantity(reagents[i].0), per_copy: reagents[i].1 }
-  })).name
-}
-
-test scarcest_of {
-  [(50, 1), (69, 7), (900, 9)]                     => "1"
-  [(29, 10), (14, 5), (11, 4)]                     => "2"
-  [(100, 1), (1000, 25), (40, 1)]                  => "1"
-  [(1, 9), (0, 1), (0, 5)]                         => "1"
-  [(Int.max_value(), 7), (Int.max_value() - 1, 7)] => "1"
-  [(Int.max_value(), Int.max_value() - 1), (1, 1)] => "1"
 }
 
 test refusal {
@@ -430,35 +408,4 @@ test "a quantity may have a point, an exponent or quotes" {
   expect parse(sample.replace(`"count": 5`, "\"count\": {value}")).classes[1].count == 2500
   expect parse(sample.replace("899", value)).reagents[1].amount == 2500
   expect parse(sample.replace("100", value)).required_yield == 2500
-}
-
-fn efficiency_with(efficiency: Chance, factor: EnzymeFactor) -> F64 {
-  plan = plans.plan_of([plans.class("a", 1, efficiency)])
-  with_enzyme(plan, factor).classes[0].efficiency
-}
-
-test "an enzyme multiplies an efficiency" {
-  expect efficiency_with(0.6, 0.9) == 0.54
-  expect efficiency_with(0.6, 1.25) == 0.75
-  expect efficiency_with(0.5, 0.001) == 0.0005
-  expect efficiency_with(1.0, 0) == 0.0
-  expect efficiency_with(0.0, 2) == 0.0
-}
-
-test "an efficiency can reach exactly 1, and stops there" {
-  expect efficiency_with(0.8, 1.25) == 1.0
-  expect efficiency_with(0.78125, 1.28) == 1.0
-  expect efficiency_with(0.9765625, 1.024) == 1.0
-  expect efficiency_with(0.95, 1.25) == 1.0
-  expect efficiency_with(1.0, 2) == 1.0
-}
-
-test "an enzyme changes every class's efficiency, and nothing else" {
-  source = with_sequencing(`{"required_molecules": 3}`)
-  expect with_enzyme(parse(source), 1.25)
-    == parse(source.replace(`"efficiency": 0.9`, `"efficiency": 1`).replace("0.6", "0.75"))
-}
-
-test "a factor of 1 keeps an efficiency to its last digit" (efficiency: Chance) {
-  expect efficiency_with(efficiency, 1) == efficiency
 }

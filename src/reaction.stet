@@ -1,7 +1,8 @@
 // Runs the copying cycles. Molecules of one class are alike here, so it only counts them.
 import random { Rng }
 import ./draw { Count }
-import ./plan { Class, Plan, Reagent, copies_allowed }
+import ./plan { Class, Plan, Reagent }
+import ./reagents { copies_allowed }
 
 // One class's history. `counts[n]` is how many molecules it had after n cycles.
 pub type Growth { pub readonly counts: List<Count> }

@@ -1,4 +1,5 @@
-import ./plan { Positive, Reagent, with_enzyme }
+import ./enzyme { with_enzyme }
+import ./plan { Positive, Reagent }
 import ./plans { class, plan_of, reagent }
 import ./sampling { expect_chances }
 

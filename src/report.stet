@@ -4,9 +4,9 @@ import json { Json }
 import printf
 import unicode { Align }
 import ./depth { DepthSummary }
-import ./plan {
-  EnzymeFactor, Plan, copies_allowed, has_too_few_molecules, scarcest_reagent, starting_molecules,
-}
+import ./enzyme { EnzymeFactor }
+import ./plan { Plan, has_too_few_molecules, starting_molecules }
+import ./reagents { copies_allowed, scarcest_reagent }
 import ./study { Fallback, Study, meets_share, trials_needed }
 import ./summary { Means, Summary }
 

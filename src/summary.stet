@@ -2,7 +2,8 @@
 import json { Json }
 import parallel
 import ./draw { Count }
-import ./plan { Plan, copies_allowed, starting_molecules }
+import ./plan { Plan, starting_molecules }
+import ./reagents { copies_allowed }
 import ./trial { Outcome, reagents_cover, run_trial }
 
 // An Outcome's counts, averaged over the trials.

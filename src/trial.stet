@@ -2,8 +2,9 @@
 import random { Rng }
 import ./ancestry { trace_reads }
 import ./draw { Count }
-import ./plan { Plan, copies_allowed }
+import ./plan { Plan }
 import ./reaction { Growth }
+import ./reagents { copies_allowed }
 
 // What became of one class.
 pub data Outcome {

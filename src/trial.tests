@@ -1,5 +1,5 @@
+import ./enzyme { EnzymeFactor, with_enzyme }
 import ./model { model_trial }
-import ./plan { EnzymeFactor, with_enzyme }
 import ./plans { class, plan_of, reagent }
 import ./sampling { expect_alike }
 
