@@ -3,6 +3,7 @@ import cli
 import io
 import ./enzyme { EnzymeFactor, with_enzyme }
 import ./plan { Plan }
+import ./plan_file
 import ./reaction
 import ./report
 import ./study
@@ -35,7 +36,7 @@ claim never uses reaction.amplify except [summary.run_each_trial]
 // A run has one study, of the plan with the command line's seed and enzyme factor.
 claim before study.run_study(simulated) {
   not study.run_study called and any cli.read<Options>(_, _, _, _, _) returned options {
-    any plan.parse(_) returned written {
+    any plan_file.parse(_) returned written {
       if options.enzyme is some(factor) {
         any with_enzyme(given, used) returned changed {
           identical(given, reseeded(written, options))
@@ -79,7 +80,7 @@ fn main() -> u8 {
     return io.report(exit_bad_input, "copycycles: {e}")
   }
 
-  var chosen = plan.parse(source) catch e {
+  var chosen = plan_file.parse(source) catch e {
     return io.report(exit_bad_input, "copycycles: invalid plan: {e}")
   }
 
