@@ -1,4 +1,5 @@
-// Plans for tests to start from.
+// Plans for tests to start from, and ways to vary them.
+import json
 import ./plan { Class, Plan, Reagent }
 import ./quantity { Quantity }
 
@@ -20,4 +21,31 @@ pub fn plan_of(take classes: List<Class>, copies: Int = 1_000_000_000_000_000_00
     required_yield: 1,
     required_share: 1,
   }
+}
+
+// Returns a plan's JSON with one setting, such as `classes[1].count`, changed or added. The value
+// is put in just as it's written, so it can be wrong in any way.
+pub fn with_setting(source: Str, setting: Str, value: Str) -> Text {
+  with_settings(source, [(setting, value)])
+}
+
+pub fn with_settings(source: Str, changes: [(Str, Str)]) -> Text {
+  var tree = json.parse(source).tree()
+  for (setting, _) in changes {
+    expect tree.put_at(steps_to(setting).map(step => step[..]), :text("<{setting}>"))
+  }
+
+  var edited = json.pretty(tree.json())
+  for (setting, value) in changes { edited = edited.replace("\"<{setting}>\"", value) }
+  edited
+}
+
+pub fn without_setting(source: Str, setting: Str) -> Text {
+  var tree = json.parse(source).tree()
+  expect tree.remove_at(steps_to(setting).map(step => step[..])) is not none
+  json.pretty(tree.json())
+}
+
+fn steps_to(setting: Str) -> List<Text> {
+  setting.replace("[", ".").replace("]", "").split('.').map(step => Text(step))
 }
