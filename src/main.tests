@@ -1,6 +1,7 @@
 // These tests run the real main on a simulated machine.
 import json
 import server/scenarios { CommandResult, run_command, start_command }
+import ./plans { chancy_plan }
 
 const sample = """
   \{"classes": [\{"name": "a", "count": 20, "efficiency": 0.8, "cleanup_loss": 0.1}],
@@ -9,8 +10,13 @@ const sample = """
    "required_yield": 200, "required_share": 0.9, "trials": 5, "seed": 7}
   """
 
-fn with_tool(scene: fn()) {
-  scenarios.run(main, autostart: false, files: [("plan.json", sample)], scene)
+pub fn with_tool(scene: fn()) {
+  scenarios.run(main, autostart: false, files: [("plan.json", json.encode(chancy_plan()))], scene)
+}
+
+// Runs the command with this plan on its standard input.
+pub fn run_plan(given: Plan, options: Str = "") -> CommandResult {
+  run_command("- {options}", input: json.encode(given))
 }
 
 test "a plan is read from a file or from standard input" with scenarios {
@@ -103,15 +109,10 @@ test "--json has every count and every class, with the seed that was used" with 
   })
 }
 
-test "bad input gets a message, no report, and exit code 2" with scenarios {
+test "a missing plan gets a message, no report, and exit code 2" with scenarios {
   with_tool(() => {
     expect run_command("x")
       == CommandResult { exit_code: 2, stderr: "copycycles: \"x\": no such file or folder\n" }
-    expect run_command("-", input: sample.replace("0.8", "80")) == CommandResult {
-      exit_code: 2,
-      stderr: "copycycles: invalid plan: \"classes[0].efficiency\": must be from 0 to 1\n",
-    }
-
     expect run_command("").exit_code == 2
   })
 }
@@ -127,22 +128,6 @@ fn two_classes(reagents: Str, cycles: Str, required_yield: Str, trials: Int = 2)
 }
 
 const ten_primers = `{"name": "primers", "amount": 10}`
-
-fn refused(why: Str) -> CommandResult {
-  CommandResult { exit_code: 2, stderr: "copycycles: invalid plan: {why}\n" }
-}
-
-test "a mistyped plan is refused with its setting and its limits, and no report" with scenarios {
-  with_tool(() => {
-    command = each("-", "- --json")
-    expect run_command(command, input: two_classes(ten_primers, "[1]", "true"))
-      == refused(`"required_yield": must be a whole number from 0 to 2^63 - 1`)
-    expect run_command(command, input: two_classes(ten_primers, "[12, 101]", "15"))
-      == refused(`"cycles[1]": must be a whole number from 0 to 100, with no point or exponent`)
-    expect run_command(command, input: two_classes(ten_primers, "[1]", "15", trials: 100_001))
-      == refused(`"trials": must be a whole number from 1 to 100000, with no point or exponent`)
-  })
-}
 
 // Returns the report's last two lines.
 fn shortfall(reagents: Str, cycles: Str, required_yield: Str) -> Text {
@@ -400,20 +385,6 @@ test "a depth has the numbers of a run with that many reads and the same --seed"
       expect tried.at("depths").item(2).at(name).json()
         == by_hand.at("results").item(1).at(name).json()
     }
-  })
-}
-
-test "a duplicate rate that's written as a percentage is refused" with scenarios {
-  with_tool(() => {
-    expect run_command("-", input: long_and_short("30"))
-      == refused(`"sequencing.max_duplicate_rate": must be 0 to 1`)
-  })
-}
-
-test "a duplicate rate with too many digits is refused for that" with scenarios {
-  with_tool(() => {
-    expect run_command("-", input: each("", "\u{FEFF}") + long_and_short("3.3333333333333335e-05"))
-      == refused(`"sequencing.max_duplicate_rate": must have at most 9 digits after the point`)
   })
 }
 
@@ -797,18 +768,5 @@ test "a report leaves out no usable count, and gives what listing it alone would
     by_hand = line_by_hand(command, [0, 2, 3, 4, 7], required_molecules)
     expect result.stdout.lines().first_where(line => line.starts_with("With ")).map(Text)
       == if result.exit_code == 4 { by_hand } else { none }
-  })
-}
-
-test "NaN or Infinity is refused with its setting, and what that accepts" with scenarios {
-  with_tool(() => {
-    classes =
-      `{"name": "NaN", "count": 5, "efficiency": 1}, {"name": "b", "count": 5, "efficiency": 1}, `
-        + `{"name": "c", "count": 5, "efficiency": NaN}`
-    expect run_command("-", input: well_supplied(classes, "[1]").replace("\n", ""))
-      == refused(`"classes[2].efficiency": must be a number from 0 to 1`)
-    expect run_command("-", input: five_doubled("1", 100).replace("9e18", "Infinity"))
-      == refused(`"reagents[0].amount": must be a whole number from 0 to 2^63 - 1`)
-    expect run_command("-", input: five_doubled("1", 100).replace("only", "NaN")).exit_code == 0
   })
 }

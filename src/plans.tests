@@ -23,6 +23,21 @@ pub fn plan_of(take classes: List<Class>, copies: Int = 1_000_000_000_000_000_00
   }
 }
 
+// Every step of this plan is left to chance. Six cycles reach its yield, and one doesn't.
+pub fn chancy_plan() -> Plan {
+  Plan {
+    classes: [class("a", 20, 0.8, 0.1)],
+    reagents: [reagent("primer", 5000, 2)],
+    tag_miscopy_chance: 0.05,
+    reads: 30,
+    cycles: [1, 6],
+    required_yield: 200,
+    required_share: 0.9,
+    trials: 5,
+    seed: 7,
+  }
+}
+
 // Returns a plan's JSON with one setting, such as `classes[1].count`, changed or added. The value
 // is put in just as it's written, so it can be wrong in any way.
 pub fn with_setting(source: Str, setting: Str, value: Str) -> Text {

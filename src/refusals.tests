@@ -1,8 +1,10 @@
 // Which plans are refused, and in what words.
 import json
+import server/scenarios { CommandResult, run_command }
+import ./main { run_plan, with_tool }
 import ./plan { Name }
 import ./plan_file { parse, sample }
-import ./plans { with_setting, with_settings, without_setting }
+import ./plans { class, plan_of, with_setting, with_settings, without_setting }
 
 fn refusal(source: Str) -> Text {
   _ = parse(source) catch e { return "{e}" }
@@ -299,4 +301,70 @@ test "a refused number breaks a rule that its message gives, however it's writte
   }
 
   expect untrue == []
+}
+
+// The whole command.
+
+fn refused(why: Str) -> CommandResult {
+  CommandResult { exit_code: 2, stderr: "copycycles: invalid plan: {why}\n" }
+}
+
+test "a refused value gets its setting and reason, no report, and exit code 2" with scenarios {
+  with_tool(() => {
+    (setting, value, reason) = each(
+      ("classes[0].efficiency", "80", "must be from 0 to 1"),
+      ("reagents[0].amount", "Infinity", "must be a whole number from 0 to 2^63 - 1"),
+      (
+        "reagents[0].amount",
+        "-0.0",
+        "must be a whole number from 0 to 2^63 - 1, with no minus sign",
+      ),
+      (
+        "reagents[0].per_copy",
+        "2.5e3",
+        "must be a whole number from 1 to 2^63 - 1, with no point or exponent",
+      ),
+      ("cycles[1]", "101", "must be a whole number from 0 to 100, with no point or exponent"),
+      ("required_yield", "true", "must be a whole number from 0 to 2^63 - 1"),
+      ("trials", "100001", "must be a whole number from 1 to 100000, with no point or exponent"),
+      ("sequencing.max_duplicate_rate", "30", "must be 0 to 1"),
+    )
+    expect run_command(each("-", "- --json"), input: with_setting(sample, setting, value))
+      == refused("\"{setting}\": {reason}")
+  })
+}
+
+test "a rate with too many digits is refused for that, even after a byte order mark"
+    with scenarios {
+  with_tool(() => {
+    source = with_setting(sample, "sequencing.max_duplicate_rate", "3.3333333333333335e-05")
+    expect run_command("-", input: each("", "\u{FEFF}") + source)
+      == refused(`"sequencing.max_duplicate_rate": must have at most 9 digits after the point`)
+  })
+}
+
+test "NaN is refused as a number, even in a plan on one line, but can be a name" with scenarios {
+  with_tool(() => {
+    plan = plan_of([class("NaN", 5, 1.0), class("b", 5, 1.0), class("c", 5, 1.0)])
+    expect run_plan(plan).exit_code == 0
+
+    source = with_setting(json.encode(plan), "classes[2].efficiency", "NaN")
+    expect run_command("-", input: source.replace("\n", ""))
+      == refused(`"classes[2].efficiency": must be a number from 0 to 1`)
+  })
+}
+
+test "a misspelled setting or too large a total gets no report, and exit code 2" with scenarios {
+  with_tool(() => {
+    source = json.encode(plan_of([class("only", 5, 1.0)]))
+    (mistaken, words) = each(
+      (source.replace("cleanup_loss", "cleanup"), "Did you mean cleanup_loss?"),
+      (
+        with_setting(source, "reagents[0].amount", "9223372036854775803"),
+        "must total less than 2^63",
+      ),
+    )
+    result = run_command("-", input: mistaken)
+    expect result.exit_code == 2 and result.stdout == "" and result.stderr.contains(words)
+  })
 }
