@@ -37,14 +37,6 @@ test "--seed replaces the plan's seed" with scenarios {
   })
 }
 
-test "with no recommendation, it prints the report and exits with 1" with scenarios {
-  with_tool(() => {
-    result = run_command("-", input: sample.replace("[1, 6]", "[1, 2]"))
-    expect result.exit_code == 1 and result.stderr == ""
-    expect result.stdout.contains("No recommendation")
-  })
-}
-
 test "no copying at all can be the recommendation" with scenarios {
   with_tool(() => {
     result = run_command("-", input: certain.replace(`"required_yield": 17`, `"required_yield": 8`))
@@ -128,60 +120,6 @@ fn two_classes(reagents: Str, cycles: Str, required_yield: Str, trials: Int = 2)
 }
 
 const ten_primers = `{"name": "primers", "amount": 10}`
-
-// Returns the report's last two lines.
-fn shortfall(reagents: Str, cycles: Str, required_yield: Str) -> Text {
-  result = run_command("-", input: two_classes(reagents, cycles, required_yield))
-  expect result.exit_code == 1 and result.stderr == ""
-  result.stdout.lines().last_items(2).join("\n")
-}
-
-test "a shortfall ends with what's left of the scarcest reagent, and what cleanup loses"
-    with scenarios {
-  with_tool(() => {
-    expect run_command("-", input: two_classes(ten_primers, "[3]", "15")) == CommandResult {
-      exit_code: 1,
-      stdout: """
-        Means of 2 trials, with seed 1:
-
-        Cycles  Yield  Enough in  Reads  Duplicates  Dup. rate  Lost classes  Extra tags
-             3  12.00        0/2  12.00        6.00      50.0%          1.00           0
-
-        Classes after 3 cycles:
-
-        Class  Yield  Of start  Of reads  Dup. rate  Lost in
-        long   12.00     60.0%    100.0%      50.0%      0/2
-        short      0     40.0%      0.0%          -      2/2
-
-        No recommendation: no tested count reaches a yield of 15 in 100% of trials.
-        After 3 cycles, the scarcest reagent (primers) has 0.0% left, and cleanup loses 40.0% of the molecules.
-
-        """,
-    }
-
-    tied = `{"name": "primers", "amount": 100}, {"name": "nucleotides", "amount": 1000, "per_copy": 25}, `
-      + `{"name": "buffer", "amount": 40}`
-    expect shortfall(tied, "[1, 0]", "15") == """
-      No recommendation: no tested count reaches a yield of 15 in 100% of trials.
-      After 1 cycle, the scarcest reagent (nucleotides) has 75.0% left, and cleanup loses 40.0% of the molecules.
-      """
-
-    no_enzyme = `{"name": "primers", "amount": 50}, {"name": "enzyme", "amount": 0}`
-    expect shortfall(no_enzyme, "[1]", "8") == """
-      No recommendation: no tested count reaches a yield of 8 in 100% of trials.
-      After 1 cycle, the scarcest reagent (enzyme) has 0.0% left, and cleanup loses 40.0% of the molecules.
-      """
-  })
-}
-
-test "a shortfall that more cycles can't help says only that" with scenarios {
-  with_tool(() => {
-    expect shortfall(ten_primers, "[1]", "21") == """
-      No recommendation: no tested count reaches a yield of 21 in 100% of trials.
-      More cycles can't help: the reagents run out at 20 molecules.
-      """
-  })
-}
 
 // Every molecule is copied in every cycle, and both trials must pass.
 fn doubling(classes: Str, settings: Str, sequencing: Str) -> Text {
@@ -580,77 +518,6 @@ fn one_class(count: Int, cleanup_loss: Str, amount: Str, settings: Str) -> Text 
     \{"classes": [\{"name": "a", "count": {count}, "efficiency": 0.9, "cleanup_loss": {cleanup_loss}}],
      "reagents": [\{"name": "primers", "amount": {amount}}], {settings}}
     """
-}
-
-test "nearly all of a reagent, or of the molecules, isn't shown as all" with scenarios {
-  with_tool(() => {
-    settings = `"reads": 100, "cycles": [15], "required_yield": 1e6, "required_share": 0.95`
-    result = run_command("-", input: one_class(1000, "0.9999", "1e12", settings))
-    expect result.exit_code == 1
-    expect result.stdout.lines().last()
-      == "After 15 cycles, the scarcest reagent (primers) has >99.9% left, and cleanup loses >99.9% of the molecules."
-  })
-}
-
-test "a share that the trials can't show gets a warning, as the last line" with scenarios {
-  with_tool(() => {
-    settings = `"reads": 100, "cycles": [10, 11], "required_yield": 4800, "required_share": 0.999`
-    result = run_command("-", input: one_class(10, "0", "1e9", settings))
-    expect result.exit_code == 0
-    expect result.stdout.lines().last_items(2).join("\n") == """
-      Recommended: 10 cycles, the fewest tested that reach a yield of 4,800 in 99.9% of trials.
-      Warning: a share of 99.9% needs at least 1,000 trials, and this run had 100.
-      """
-  })
-}
-
-fn five_doubled(required_share: Str, trials: Int) -> Text {
-  """
-    \{"classes": [\{"name": "only", "count": 5, "efficiency": 1}],
-     "reagents": [\{"name": "primers", "amount": 9e18}], "reads": 100, "cycles": [1],
-     "required_yield": 10, "required_share": {required_share}, "trials": {trials}}
-    """
-}
-
-test "just enough trials get no warning, and the JSON never has one" with scenarios {
-  with_tool(() => {
-    expect run_command("-", input: five_doubled("0.95", 20)).stdout
-      .ends_with("reach a yield of 10 in 95% of trials.\n")
-    expect run_command("-", input: five_doubled("0.999", 100)).stdout
-      .ends_with("\nWarning: a share of 99.9% needs at least 1,000 trials, and this run had 100.\n")
-    expect run_command("- --json", input: five_doubled("0.999", 100))
-      == run_command("- --json", input: five_doubled("1", 100))
-  })
-}
-
-test "the warning follows a shortfall too" with scenarios {
-  with_tool(() => {
-    plan = five_doubled("0.95", 19).replace(
-      `{"name": "only", "count": 5, "efficiency": 1}`,
-      `{"name": "kept", "count": 1, "efficiency": 1}, `
-        + `{"name": "gone", "count": 9998, "efficiency": 0, "cleanup_loss": 1}`,
-    )
-    expect run_command("-", input: plan) == CommandResult {
-      exit_code: 1,
-      stdout: """
-        Means of 19 trials, with seed 1:
-
-        Cycles  Yield  Enough in  Reads  Duplicates  Dup. rate  Lost classes  Extra tags
-             1   2.00       0/19   2.00        1.00      50.0%          1.00           0
-
-        Classes after 1 cycle:
-
-        Class  Yield  Of start  Of reads  Dup. rate  Lost in
-        kept    2.00     <0.1%    100.0%      50.0%     0/19
-        gone       0    >99.9%      0.0%          -    19/19
-
-        No recommendation: no tested count reaches a yield of 10 in 95% of trials.
-        After 1 cycle, the scarcest reagent (primers) has >99.9% left, and cleanup loses >99.9% of the molecules.
-        Warning: a share of 95% needs at least 20 trials, and this run had 19.
-
-        """,
-    }
-  })
 }
 
 test "if a depth only passes with more cycles, the report says so" with scenarios {

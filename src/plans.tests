@@ -38,6 +38,19 @@ pub fn chancy_plan() -> Plan {
   }
 }
 
+// The first cycle doubles both classes and uses up the primers. Cleanup then removes one class,
+// which leaves 12 molecules of the 15 that are required.
+pub fn short_of_yield() -> Plan {
+  Plan {
+    ..plan_of([class("long", 6, 1.0), class("short", 4, 1.0, 1.0)]),
+    reagents: [reagent("primers", 10, 1)],
+    reads: 1000,
+    cycles: [3],
+    required_yield: 15,
+    trials: 2,
+  }
+}
+
 // Returns a plan's JSON with one setting, such as `classes[1].count`, changed or added. The value
 // is put in just as it's written, so it can be wrong in any way.
 pub fn with_setting(source: Str, setting: Str, value: Str) -> Text {

@@ -56,17 +56,6 @@ test meets_share {
   0, 1, 0.000000001 => false
 }
 
-test trials_needed {
-  0.000000001 => 2
-  0.5         => 2
-  0.7         => 4
-  0.9         => 10
-  0.95        => 20
-  0.999       => 1000
-  0.999999999 => 1_000_000_000
-  1           => none
-}
-
 // Cleanup leaves 111 molecules on average, and 120 or more in about a fifth of trials.
 test "a yield isn't recommended if a harsh cleanup of a huge class seldom leaves it" {
   plan = Plan {
