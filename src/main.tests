@@ -109,18 +109,6 @@ test "a missing plan gets a message, no report, and exit code 2" with scenarios 
   })
 }
 
-// Cleanup removes one class and spares the other, and both double if the reagents are full.
-fn two_classes(reagents: Str, cycles: Str, required_yield: Str, trials: Int = 2) -> Text {
-  """
-    \{"classes": [\{"name": "long", "count": 6, "efficiency": 1},
-                 \{"name": "short", "count": 4, "efficiency": 1, "cleanup_loss": 1}],
-     "reagents": [{reagents}], "reads": 1000, "cycles": {cycles},
-     "required_yield": {required_yield}, "required_share": 1, "trials": {trials}}
-    """
-}
-
-const ten_primers = `{"name": "primers", "amount": 10}`
-
 // Every molecule is copied in every cycle, and both trials must pass.
 fn doubling(classes: Str, settings: Str, sequencing: Str) -> Text {
   """
@@ -335,130 +323,6 @@ fn well_supplied(classes: Str, cycles: Str, required_yield: Int = 14) -> Text {
     """
 }
 
-test "--enzyme multiplies the efficiencies, and the first line gives its factor" with scenarios {
-  with_tool(() => {
-    // The last two would take the efficiency above 1.
-    (efficiency, typed, shown) =
-      each(("0.5", "2", "2"), ("1", "1.0", "1"), ("0.95", "1.25", "1.25"), ("1", "2.000", "2"))
-    classes = "\{\"name\": \"long\", \"count\": 3, \"efficiency\": {efficiency}}, "
-      + `{"name": "inert", "count": 2, "efficiency": 0}`
-    plan = well_supplied(classes, "[0, 1, 2]")
-    expect run_command("- --enzyme {typed}", input: plan) == CommandResult {
-      exit_code: 0,
-      stdout: """
-        Means of 2 trials, with seed 1 and enzyme factor {shown}:
-
-        Cycles  Yield  Enough in  Reads  Duplicates  Dup. rate  Lost classes  Extra tags
-             0   5.00        0/2   5.00           0       0.0%             0           0
-             1   8.00        0/2   8.00        3.00      37.5%             0           0
-             2  14.00        2/2  14.00        9.00      64.3%             0           0
-
-        Classes after 2 cycles:
-
-        Class  Yield  Of start  Of reads  Dup. rate  Lost in
-        long   12.00     60.0%     85.7%      75.0%      0/2
-        inert   2.00     40.0%     14.3%       0.0%      0/2
-
-        Recommended: 2 cycles, the fewest tested that reach a yield of 14 in 100% of trials.
-
-        """,
-    }
-  })
-}
-
-test "with an enzyme factor of 0, nothing is copied" with scenarios {
-  with_tool(() => {
-    plan = well_supplied(
-      `{"name": "long", "count": 3, "efficiency": 0.95}, {"name": "short", "count": 2, "efficiency": 1}`,
-      "[2]",
-    )
-    expect run_command("- --enzyme 0", input: plan) == CommandResult {
-      exit_code: 1,
-      stdout: """
-        Means of 2 trials, with seed 1 and enzyme factor 0:
-
-        Cycles  Yield  Enough in  Reads  Duplicates  Dup. rate  Lost classes  Extra tags
-             2   5.00        0/2   5.00           0       0.0%             0           0
-
-        Classes after 2 cycles:
-
-        Class  Yield  Of start  Of reads  Dup. rate  Lost in
-        long    3.00     60.0%     60.0%       0.0%      0/2
-        short   2.00     40.0%     40.0%       0.0%      0/2
-
-        No recommendation: no tested count reaches a yield of 14 in 100% of trials.
-        After 2 cycles, the scarcest reagent (primers) has 100.0% left, and cleanup loses 0.0% of the molecules.
-
-        """,
-    }
-  })
-}
-
-// Returns what a plan whose efficiencies are all 1 gives, if they're lowered to this one.
-fn run_lowered(command: Str, plan: Str, efficiency: Str) -> CommandResult {
-  run_command(command, input: plan.replace(`"efficiency": 1`, "\"efficiency\": {efficiency}"))
-}
-
-test "the depths go by the enzyme too" with scenarios {
-  with_tool(() => {
-    expect run_lowered("- --enzyme 1.250", long_and_short("0.6"), "0.8") == CommandResult {
-      exit_code: 0,
-      stdout: """
-        Means of 2 trials, with seed 1 and enzyme factor 1.25:
-
-        Cycles  Yield  Enough in  Reads  Duplicates  Dup. rate  Lost classes  Extra tags
-             0   2.00        0/2   2.00           0       0.0%             0           0
-             2   8.00        2/2   8.00        6.00      75.0%             0           0
-
-        Classes after 2 cycles:
-
-        Class  Yield  Of start  Of reads  Dup. rate  Lost in
-        long    4.00     50.0%     50.0%      75.0%      0/2
-        short   4.00     50.0%     50.0%      75.0%      0/2
-
-        Recommended: 2 cycles, the fewest tested that reach a yield of 8 in 100% of trials.
-
-        Reading after 2 cycles:
-
-        Depth  Reads  Molecules  Dup. rate  Lost classes  Extra tags  Molecules met  Dup. met  Classes met  Passed
-            1   1.00       1.00       0.0%          1.00           0            0/2       2/2          0/2     0/2
-            5   5.00       2.00      60.0%             0           0            2/2       2/2          2/2     2/2
-            8   8.00       2.00      75.0%             0           0            2/2       0/2          2/2     0/2
-
-        Recommended depth: 5, the least tested that passes in 100% of trials.
-        Warning: the planned depth of 8 passes in only 0/2 trials.
-
-        """,
-    }
-  })
-}
-
-test "so do the reagents, the miscopies and a shortfall's line, with any --seed" with scenarios {
-  with_tool(() => {
-    plan =
-      two_classes(ten_primers, "[3]", "15").replace(`"reads"`, `"tag_miscopy_chance": 1, "reads"`)
-    expect run_lowered("- --enzyme 1.6 --seed 7", plan, "0.625") == CommandResult {
-      exit_code: 1,
-      stdout: """
-        Means of 2 trials, with seed 7 and enzyme factor 1.6:
-
-        Cycles  Yield  Enough in  Reads  Duplicates  Dup. rate  Lost classes  Extra tags
-             3  12.00        0/2  12.00        6.00      50.0%          1.00        6.00
-
-        Classes after 3 cycles:
-
-        Class  Yield  Of start  Of reads  Dup. rate  Lost in
-        long   12.00     60.0%    100.0%      50.0%      0/2
-        short      0     40.0%      0.0%          -      2/2
-
-        No recommendation: no tested count reaches a yield of 15 in 100% of trials.
-        After 3 cycles, the scarcest reagent (primers) has 0.0% left, and cleanup loses 40.0% of the molecules.
-
-        """,
-    }
-  })
-}
-
 test "--json gives the enzyme's factor straight after the trials" with scenarios {
   with_tool(() => {
     plan = well_supplied(`{"name": "only", "count": 2, "efficiency": 0.8}`, "[1]", 4)
@@ -468,39 +332,6 @@ test "--json gives the enzyme's factor straight after the trials" with scenarios
       """
     expect run_command("- --json --enzyme 1.25", input: plan)
       == CommandResult { exit_code: 0, stdout: json.pretty(expected.replace("\n", "")) + "\n" }
-  })
-}
-
-// Halving and doubling a float are exact, so even the random numbers match.
-test "but for naming the factor, a report is that of the plan edited by hand" with scenarios {
-  with_tool(() => {
-    (factor, by_hand) = each(("1", "0.8"), ("0.5", "0.4"), ("2", "1"))
-    command = each("- --seed 3", "- --seed 3 --json")
-    plan = sample
-      .replace("200", each("60", "200", "2000"))
-      .replace(`"reads"`, `"sequencing": {"depths": [45, 12], "required_molecules": 17}, "reads"`)
-    edited = run_command(command, input: plan.replace("0.8", by_hand))
-    stdout = edited.stdout
-      .replace("with seed 3:", "with seed 3 and enzyme factor {factor}:")
-      .replace(`"trials": 5,`, "\"trials\": 5,\n  \"enzyme_factor\": {factor},")
-    expect stdout != edited.stdout
-    expect run_command("{command} --enzyme {factor}", input: plan)
-      == CommandResult { ..edited, stdout }
-  })
-}
-
-test "a bad enzyme factor gets a message that names the option, and no report" with scenarios {
-  with_tool(() => {
-    factor = each("2.001", "0.9995", "-0.001", "3", "1,5", "90%", "nan", "inf", "1e999", "")
-    result = run_command("plan.json {each("", "--json")} --enzyme {factor}")
-    expect result.exit_code == 2 and result.stdout == ""
-    expect result.stderr.starts_with("copycycles: --enzyme ")
-  })
-}
-
-test "--help describes --enzyme" with scenarios {
-  with_tool(() => {
-    expect run_command("--help").stdout.contains("--enzyme FACTOR  multiply efficiencies by FACTOR")
   })
 }
 

@@ -1,6 +1,6 @@
 // Plans for tests to start from, and ways to vary them.
 import json
-import ./plan { Class, Plan, Reagent }
+import ./plan { Class, Plan, Rate, Reagent, Sequencing }
 import ./quantity { Quantity }
 
 pub fn class(name: Str, count: Int, efficiency: F64, cleanup_loss: F64 = 0.0) -> Class {
@@ -48,6 +48,24 @@ pub fn short_of_yield() -> Plan {
     cycles: [3],
     required_yield: 15,
     trials: 2,
+  }
+}
+
+// Two cycles make four of each of two molecules. So five reads are sure to find both, with a
+// duplicate rate of 0.6, and the planned eight have a rate of 0.75.
+pub fn pair_to_read(max_duplicate_rate: Rate) -> Plan {
+  Plan {
+    ..plan_of([class("long", 1, 1.0), class("short", 1, 1.0)]),
+    reads: 8,
+    cycles: [0, 2],
+    required_yield: 8,
+    trials: 2,
+    sequencing: Sequencing {
+      depths: [5, 1, 5],
+      required_molecules: 2,
+      max_duplicate_rate,
+      min_per_class: 1,
+    },
   }
 }
 
