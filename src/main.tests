@@ -1,7 +1,7 @@
 // These tests run the real main on a simulated machine.
 import json
 import server/scenarios { CommandResult, run_command, start_command }
-import ./plans { chancy_plan }
+import ./plans { certain_plan, chancy_plan }
 
 const sample = """
   \{"classes": [\{"name": "a", "count": 20, "efficiency": 0.8, "cleanup_loss": 0.1}],
@@ -39,65 +39,8 @@ test "--seed replaces the plan's seed" with scenarios {
 
 test "no copying at all can be the recommendation" with scenarios {
   with_tool(() => {
-    result = run_command("-", input: certain.replace(`"required_yield": 17`, `"required_yield": 8`))
+    result = run_plan(Plan { ..certain_plan(), required_yield: 8 })
     expect result.exit_code == 0 and result.stdout.contains("Recommended: 0 cycles")
-  })
-}
-
-test "--json prints the results for a program" with scenarios {
-  with_tool(() => {
-    report = json.parse(run_command("plan.json --json").stdout)
-    expect report.at("seed").int() == 7 and report.at("trials").int() == 5
-    expect report.at("recommended_cycles").int() == 6
-
-    last = report.at("results").item(1)
-    expect last.at("cycles").int() == 6 and last.at("trials_reaching_yield").int() == 5
-    expect last.at("classes").item(0).at("mean").at("reads").float() == 30.0
-
-    short = run_command("- --json", input: sample.replace("[1, 6]", "[1]"))
-    expect short.exit_code == 1 and short.stdout.contains(`"recommended_cycles": null`)
-  })
-}
-
-// Nothing in this plan is left to chance: one class doubles with a miscopy every time, one is never
-// copied, cleanup removes the third, and all that's left is read.
-const certain = """
-  \{"classes": [\{"name": "perfect", "count": 3, "efficiency": 1},
-               \{"name": "inert", "count": 5, "efficiency": 0},
-               \{"name": "gone", "count": 2, "efficiency": 1, "cleanup_loss": 1}],
-   "reagents": [\{"name": "primer", "amount": 1e18}, \{"name": "base", "amount": 9e18, "per_copy": 20}],
-   "tag_miscopy_chance": 1, "reads": 100, "cycles": [3, 0, 2],
-   "required_yield": 17, "required_share": 1, "trials": 4, "seed": 7}
-  """
-
-// The JSON for a yield that's read in full, and whose every copy was miscopied.
-fn means_json(starting: Int, copies: Int) -> Text {
-  all = starting + copies
-  "\{\"yield\":{all},\"reads\":{all},\"molecules_read\":{starting},"
-    + "\"duplicates\":{copies},\"extra_tags\":{copies}}"
-}
-
-fn result_json(cycles: Int, copies: Int, enough_in: Int) -> Text {
-  """
-    \{"cycles":{cycles},"trials_reaching_yield":{enough_in},
-    "lowest_yield":{8 + copies},"highest_yield":{8 + copies},
-    "mean":{means_json(8, copies)},"mean_lost_classes":1,"classes":[
-    \{"name":"perfect","mean":{means_json(3, copies)},"trials_lost":0},
-    \{"name":"inert","mean":{means_json(5, 0)},"trials_lost":0},
-    \{"name":"gone","mean":{means_json(0, 0)},"trials_lost":4}]}
-    """
-}
-
-test "--json has every count and every class, with the seed that was used" with scenarios {
-  with_tool(() => {
-    result = run_command("- --json --seed -3", input: certain)
-    expect result.exit_code == 0 and result.stderr == ""
-
-    results = [result_json(0, 0, 0), result_json(2, 9, 4), result_json(3, 21, 4)].join(",")
-    expect result.stdout.words().list().join("")
-      == `{"seed":-3,"trials":4,"recommended_cycles":2,"results":[`
-        + results.replace("\n", "")
-        + "]}"
   })
 }
 
@@ -258,48 +201,6 @@ test "with no recommended count, sequencing changes neither the text nor the exi
   })
 }
 
-// The JSON for two molecules that are doubled once, and both read.
-fn reading_json(reads: Int) -> Text {
-  mean = "\{\"yield\":4,\"reads\":{reads},\"molecules_read\":2,"
-    + "\"duplicates\":{reads - 2},\"extra_tags\":0}"
-  """
-    "mean":{mean},"mean_lost_classes":0,"classes":[\{"name":"only","mean":{mean},"trials_lost":0}]
-    """
-}
-
-test "with sequencing, --json ends with the recommended depth and every depth" with scenarios {
-  with_tool(() => {
-    plan = doubling(
-      `{"name": "only", "count": 2, "efficiency": 1}`,
-      `"reads": 4, "cycles": [1], "required_yield": 4`,
-      `{"depths": [3], "required_molecules": 2, "max_duplicate_rate": 0.4}`,
-    )
-    expected = """
-      \{"seed":1,"trials":2,"recommended_cycles":1,"results":[
-      \{"cycles":1,"trials_reaching_yield":2,"lowest_yield":4,"highest_yield":4,{reading_json(4)}}],
-      "recommended_depth":3,"depths":[
-      \{"depth":3,"trials_passing":2,"trials_meeting":\{"molecules":2,"duplicates":2,"classes":2},
-      {reading_json(3)}},
-      \{"depth":4,"trials_passing":0,"trials_meeting":\{"molecules":2,"duplicates":0,"classes":2},
-      {reading_json(4)}}]}
-      """
-    expect run_command("- --json", input: plan)
-      == CommandResult { exit_code: 0, stdout: json.pretty(expected.replace("\n", "")) + "\n" }
-  })
-}
-
-test "--json has a null if no depth passes, and no depths if none was tested" with scenarios {
-  with_tool(() => {
-    none_passes = run_command("- --json", input: long_and_short("0.5"))
-    expect none_passes.exit_code == 4 and none_passes.stdout.contains(`"recommended_depth": null`)
-    expect json.parse(none_passes.stdout).at("depths").item(2).at("depth").int() == 8
-
-    untested = run_command("- --json", input: long_and_short("0.6", required_yield: 9))
-    expect untested.exit_code == 1
-    expect untested.stdout.ends_with("  ],\n  \"recommended_depth\": null,\n  \"depths\": []\n}\n")
-  })
-}
-
 test "a depth has the numbers of a run with that many reads and the same --seed" with scenarios {
   with_tool(() => {
     sequencing = `"sequencing": {"depths": [45, 12], "required_molecules": 5}, "reads"`
@@ -311,27 +212,6 @@ test "a depth has the numbers of a run with that many reads and the same --seed"
       expect tried.at("depths").item(2).at(name).json()
         == by_hand.at("results").item(1).at(name).json()
     }
-  })
-}
-
-// The reagents never noticeably dwindle, and both trials must reach the yield.
-fn well_supplied(classes: Str, cycles: Str, required_yield: Int = 14) -> Text {
-  """
-    \{"classes": [{classes}], "reagents": [\{"name": "primers", "amount": 1000000000000000000}],
-     "reads": 1000, "cycles": {cycles}, "required_yield": {required_yield},
-     "required_share": 1, "trials": 2}
-    """
-}
-
-test "--json gives the enzyme's factor straight after the trials" with scenarios {
-  with_tool(() => {
-    plan = well_supplied(`{"name": "only", "count": 2, "efficiency": 0.8}`, "[1]", 4)
-    expected = """
-      \{"seed":1,"trials":2,"enzyme_factor":1.25,"recommended_cycles":1,"results":[
-      \{"cycles":1,"trials_reaching_yield":2,"lowest_yield":4,"highest_yield":4,{reading_json(4)}}]}
-      """
-    expect run_command("- --json --enzyme 1.25", input: plan)
-      == CommandResult { exit_code: 0, stdout: json.pretty(expected.replace("\n", "")) + "\n" }
   })
 }
 

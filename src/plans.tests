@@ -38,6 +38,25 @@ pub fn chancy_plan() -> Plan {
   }
 }
 
+// Nothing in this plan is left to chance: one class doubles with a miscopy every time, one is never
+// copied, cleanup removes the third, and all that's left is read.
+pub fn certain_plan() -> Plan {
+  Plan {
+    classes: [class("perfect", 3, 1.0), class("inert", 5, 0.0), class("gone", 2, 1.0, 1.0)],
+    reagents: [
+      reagent("primer", 1_000_000_000_000_000_000, 1),
+      reagent("base", 9_000_000_000_000_000_000, 20),
+    ],
+    tag_miscopy_chance: 1.0,
+    reads: 100,
+    cycles: [3, 0, 2],
+    required_yield: 17,
+    required_share: 1,
+    trials: 4,
+    seed: 7,
+  }
+}
+
 // The first cycle doubles both classes and uses up the primers. Cleanup then removes one class,
 // which leaves 12 molecules of the 15 that are required.
 pub fn short_of_yield() -> Plan {
