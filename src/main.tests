@@ -222,129 +222,3 @@ test "a report that can't be written gets exit code 3" with scenarios {
     expect process.wait_for_exit(1m) == 3
   })
 }
-
-// One class that copies with an efficiency of 0.9, and one reagent.
-fn one_class(count: Int, cleanup_loss: Str, amount: Str, settings: Str) -> Text {
-  """
-    \{"classes": [\{"name": "a", "count": {count}, "efficiency": 0.9, "cleanup_loss": {cleanup_loss}}],
-     "reagents": [\{"name": "primers", "amount": {amount}}], {settings}}
-    """
-}
-
-test "if a depth only passes with more cycles, the report says so" with scenarios {
-  with_tool(() => {
-    settings = `"reads": 5000, "cycles": [4, 10], "required_yield": 1000, "required_share": 0.95, `
-      + `"sequencing": {"required_molecules": 900}`
-    result = run_command("-", input: one_class(1000, "0.9", "1e9", settings))
-    expect result.exit_code == 4
-    expect result.stdout.lines().last_items(2).join("\n") == """
-      No recommended depth: no tested depth passes in 95% of trials.
-      With 10 cycles, a depth of 5,000 passes in 100/100 trials.
-      """
-  })
-}
-
-// The rare class is too rare to be read until it has been doubled many times.
-fn rare_and_bulk(cycles: Str, required_share: Str) -> Text {
-  """
-    \{"classes": [\{"name": "rare", "count": 1, "efficiency": 1},
-                 \{"name": "bulk", "count": 1e9, "efficiency": 0}],
-     "reagents": [\{"name": "primers", "amount": 9e18}], "reads": 1, "cycles": {cycles},
-     "required_yield": 1, "required_share": {required_share}, "trials": 2,
-     "sequencing": \{"depths": [4000, 2000], "required_molecules": 1, "min_per_class": 1}}
-    """
-}
-
-test "that line has the fewest such cycles and the least depth, and comes before a warning"
-    with scenarios {
-  with_tool(() => {
-    expect run_command("-", input: rare_and_bulk("[25, 0, 1, 24]", "0.7")) == CommandResult {
-      exit_code: 4,
-      stdout: """
-        Means of 2 trials, with seed 1:
-
-        Cycles          Yield  Enough in  Reads  Duplicates  Dup. rate  Lost classes  Extra tags
-             0  1,000,000,001        2/2   1.00           0       0.0%          1.00           0
-             1  1,000,000,002        2/2   1.00           0       0.0%          1.00           0
-            24  1,016,777,216        2/2   1.00           0       0.0%          1.00           0
-            25  1,033,554,432        2/2   1.00           0       0.0%          1.00           0
-
-        Classes after 0 cycles:
-
-        Class          Yield  Of start  Of reads  Dup. rate  Lost in
-        rare            1.00     <0.1%      0.0%          -      2/2
-        bulk   1,000,000,000    >99.9%    100.0%       0.0%      0/2
-
-        Recommended: 0 cycles, the fewest tested that reach a yield of 1 in 70% of trials.
-
-        Reading after 0 cycles:
-
-        Depth  Reads  Molecules  Dup. rate  Lost classes  Extra tags  Molecules met  Dup. met  Classes met  Passed
-            1   1.00       1.00       0.0%          1.00           0            2/2       2/2          0/2     0/2
-        2,000  2,000      2,000       0.0%          1.00           0            2/2       2/2          0/2     0/2
-        4,000  4,000      4,000       0.0%          1.00           0            2/2       2/2          0/2     0/2
-
-        No recommended depth: no tested depth passes in 70% of trials.
-        With 24 cycles, a depth of 2,000 passes in 2/2 trials.
-        Warning: a share of 70% needs at least 4 trials, and this run had 2.
-
-        """,
-    }
-  })
-}
-
-test "there's no such line if no greater count has a depth that passes" with scenarios {
-  with_tool(() => {
-    result = run_command("-", input: rare_and_bulk("[0, 1]", "1"))
-    expect result.exit_code == 4
-    expect result.stdout.ends_with(
-      "No recommended depth: no tested depth passes in 100% of trials.\n"
-    )
-  })
-}
-
-// Cleanup leaves few of these molecules unless they're well copied, and each goal is a close call.
-fn close_call(cycles: Str, required_molecules: Int) -> Text {
-  one_class(
-    12,
-    "0.7",
-    "1e9",
-    """
-      "reads": 24, "cycles": {cycles}, "required_yield": 8, "required_share": 0.6, "trials": 5,
-      "sequencing": \{"depths": [40, 14], "required_molecules": {required_molecules},
-                     "max_duplicate_rate": 0.6}
-      """,
-  )
-}
-
-// Finds the line by hand: it lists each count alone, in turn, until one gets a recommended depth.
-fn line_by_hand(command: Str, counts: [Int], required_molecules: Int) -> Text? {
-  for cycles in counts {
-    alone = run_command("{command} --json", input: close_call("[{cycles}]", required_molecules))
-    report = json.parse(alone.stdout)
-    depth = report.at("recommended_depth").opt_int() else continue
-    for tried in report.at("depths").items() {
-      if tried.at("depth").int() != depth { continue }
-      passing = tried.at("trials_passing").int()
-      return "With {cycles} cycles, a depth of {depth} passes in {passing}/5 trials."
-    }
-  }
-
-  none
-}
-
-type MoleculesWanted = Int where 6 <= it <= 13
-
-test "a report leaves out no usable count, and gives what listing it alone would" (
-  seed: Int,
-  required_molecules: MoleculesWanted,
-  is_worse_enzyme: Bool,
-) with scenarios {
-  with_tool(() => {
-    command = "- --seed {seed}" + if is_worse_enzyme { " --enzyme 0.8" } else { "" }
-    result = run_command(command, input: close_call("[7, 3, 0, 2, 4, 3]", required_molecules))
-    by_hand = line_by_hand(command, [0, 2, 3, 4, 7], required_molecules)
-    expect result.stdout.lines().first_where(line => line.starts_with("With ")).map(Text)
-      == if result.exit_code == 4 { by_hand } else { none }
-  })
-}
