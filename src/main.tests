@@ -1,7 +1,8 @@
-// These tests run the real main on a simulated machine.
+// Runs the real main on a simulated machine. The tests here are of its input, its output and
+// --seed. Each other feature has its tests in its own file, which imports these helpers.
 import json
-import server/scenarios { CommandResult, run_command, start_command }
-import ./plans { certain_plan, chancy_plan }
+import server/scenarios { CommandResult, run_command, start_command, write_file }
+import ./plans { certain_plan, chancy_plan, class, plan_of }
 
 pub fn with_tool(scene: fn()) {
   scenarios.run(main, autostart: false, files: [("plan.json", json.encode(chancy_plan()))], scene)
@@ -27,6 +28,39 @@ test "--seed replaces the plan's seed" with scenarios {
     reseeded = run_command("plan.json --seed {seed}")
     expect reseeded == run_plan(Plan { ..chancy_plan(), seed })
     expect reseeded.stdout.cut('\n').1 != run_command("plan.json").stdout.cut('\n').1
+  })
+}
+
+test "a file's plan is run with a negative --seed, and each count once" with scenarios {
+  with_tool(() => {
+    write_file("plan.json", json.encode(Plan {
+      ..plan_of([class("only", 1, 1.0)], copies: 9_000_000_000_000_000_000),
+      reads: 3,
+      cycles: [3, 1, 2, 3],
+      required_yield: 4,
+      trials: 1,
+      seed: 9,
+    }))
+
+    expect run_command("plan.json --seed -3") == CommandResult {
+      exit_code: 0,
+      stdout: """
+        Means of 1 trial, with seed -3:
+
+        Cycles  Yield  Enough in  Reads  Duplicates  Dup. rate  Lost classes  Extra tags
+             1   2.00        0/1   2.00        1.00      50.0%             0           0
+             2   4.00        1/1   3.00        2.00      66.7%             0           0
+             3   8.00        1/1   3.00        2.00      66.7%             0           0
+
+        Classes after 2 cycles:
+
+        Class  Yield  Of start  Of reads  Dup. rate  Lost in
+        only    4.00    100.0%    100.0%      66.7%      0/1
+
+        Recommended: 2 cycles, the fewest tested that reach a yield of 4 in 100% of trials.
+
+        """,
+    }
   })
 }
 

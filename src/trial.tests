@@ -61,7 +61,7 @@ test "trials are distributed as if every molecule were followed" {
   expect_alike_trials(plan, real, modeled)
 }
 
-test "so are trials with a worse or a better enzyme" {
+test "trials with a worse or a better enzyme are distributed as if every molecule were followed" {
   plan = plan_for(each(:uneven, :starved, :several_reagents))
   factor: EnzymeFactor = each(0.6, 1.5)
   changed = with_enzyme(plan, factor)
