@@ -1,4 +1,8 @@
 // Reads the trials of one cycle count to one depth, and judges each by the plan's goals.
+//
+// A function named `…_by_rule` states a rule for the claims, and never runs. The one without that
+// ending is the code that's proved to follow it. Keep each pair apart, so that a slip in one is
+// caught by the other.
 import json { Json }
 import ./draw { Count }
 import ./plan { CycleCounts, Plan, PositiveQuantity, Rate, Sequencing, has_too_few_molecules }
@@ -28,19 +32,19 @@ pub fn try_depth(
   claim result.depth == Int(depth)
   claim result.trials_passing == passing_trials(plan, goals, cycles, depth)
   claim result.trials_meeting.molecules
-    == trials_at(plan, cycles, depth).count(outcomes => has_molecules(goals, outcomes))
+    == trials_at(plan, cycles, depth).count(outcomes => meets_molecules_by_rule(goals, outcomes))
   claim result.trials_meeting.duplicates
-    == trials_at(plan, cycles, depth).count(outcomes => has_few_duplicates(goals, outcomes))
+    == trials_at(plan, cycles, depth).count(outcomes => meets_duplicates_by_rule(goals, outcomes))
   claim result.trials_meeting.classes
-    == trials_at(plan, cycles, depth).count(outcomes => has_every_class(goals, outcomes))
+    == trials_at(plan, cycles, depth).count(outcomes => meets_classes_by_rule(goals, outcomes))
 
   // The other numbers are those of the plan with that many reads.
-  claim is_as_by_hand(result, run_trials(Plan { ..plan, reads: depth, sequencing: none }, cycles))
+  claim is_as_by_hand(result, run_trials(at_depth_by_rule(plan, depth), cycles))
 
-  at_depth = Plan { ..plan, reads: depth, sequencing: none }
-  trials = run_each_trial(at_depth, cycles)
+  simulated = at_depth(plan, depth)
+  trials = run_each_trial(simulated, cycles)
   prove identical(trials[..], trials_at(plan, cycles, depth))
-  summary = summarize(at_depth, cycles, trials)
+  summary = summarize(simulated, cycles, trials)
   DepthSummary {
     depth: Int(depth),
     trials_passing: trials.count(outcomes => passes(plan, goals, outcomes)),
@@ -65,9 +69,9 @@ pub proof fn no_poor_trial_passes(
 ) {
   require plan.sequencing == goals
 
-  spec outcomes = run_trial(Plan { ..plan, reads: depth, sequencing: none }, number, cycles)
+  spec outcomes = run_trial(at_depth_by_rule(plan, depth), number, cycles)
 
-  require is_passing(plan, goals, outcomes)
+  require passes_by_rule(plan, goals, outcomes)
 
   // It can't have fewer reads than the molecules wanted, or have lost a class that's wanted.
   claim Int(depth) >= Int(goals.required_molecules)
@@ -101,32 +105,34 @@ pub spec fn passing_trials(
   cycles: Count,
   depth: PositiveQuantity,
 ) -> Int {
-  trials_at(plan, cycles, depth).count(outcomes => is_passing(plan, goals, outcomes))
+  trials_at(plan, cycles, depth).count(outcomes => passes_by_rule(plan, goals, outcomes))
 }
 
-spec fn is_passing(plan: Plan, goals: Sequencing, outcomes: [Outcome]) -> Bool {
+spec fn passes_by_rule(plan: Plan, goals: Sequencing, outcomes: [Outcome]) -> Bool {
   outcomes.sum(each => each.yield) >= Int(plan.required_yield)
-    and has_molecules(goals, outcomes)
-    and has_few_duplicates(goals, outcomes)
-    and has_every_class(goals, outcomes)
+    and meets_molecules_by_rule(goals, outcomes)
+    and meets_duplicates_by_rule(goals, outcomes)
+    and meets_classes_by_rule(goals, outcomes)
+}
+
+spec fn at_depth_by_rule(plan: Plan, depth: PositiveQuantity) -> Plan {
+  Plan { ..plan, reads: depth, sequencing: none }
 }
 
 spec fn trials_at(plan: Plan, cycles: Count, depth: PositiveQuantity) -> [List<Outcome>] {
-  range_list(0, plan.trials).map(number => {
-    run_trial(Plan { ..plan, reads: depth, sequencing: none }, number, cycles)
-  })
+  range_list(0, plan.trials).map(number => run_trial(at_depth_by_rule(plan, depth), number, cycles))
 }
 
-spec fn has_molecules(goals: Sequencing, outcomes: [Outcome]) -> Bool {
+spec fn meets_molecules_by_rule(goals: Sequencing, outcomes: [Outcome]) -> Bool {
   outcomes.sum(each => each.molecules_read) >= Int(goals.required_molecules)
 }
 
-spec fn has_few_duplicates(goals: Sequencing, outcomes: [Outcome]) -> Bool {
+spec fn meets_duplicates_by_rule(goals: Sequencing, outcomes: [Outcome]) -> Bool {
   outcomes.sum(each => each.duplicates) * 1_000_000_000
     <= goals.max_duplicate_rate.units * outcomes.sum(each => each.reads)
 }
 
-spec fn has_every_class(goals: Sequencing, outcomes: [Outcome]) -> Bool {
+spec fn meets_classes_by_rule(goals: Sequencing, outcomes: [Outcome]) -> Bool {
   every each in outcomes { each.molecules_read >= Int(goals.min_per_class) }
 }
 
@@ -134,6 +140,12 @@ spec fn is_as_by_hand(tried: DepthSummary, by_hand: Summary) -> Bool {
   identical(tried.mean, by_hand.mean)
     and identical(tried.mean_lost_classes, by_hand.mean_lost_classes)
     and identical(tried.classes, by_hand.classes)
+}
+
+// Returns the plan that's simulated for one depth. No trial looks at `sequencing`, but clearing it
+// makes this the very same plan whichever other depths and goals are listed.
+fn at_depth(plan: Plan, depth: PositiveQuantity) -> Plan {
+  Plan { ..plan, reads: depth, sequencing: none }
 }
 
 fn passes(plan: Plan, goals: Sequencing, outcomes: [Outcome]) -> Bool {
@@ -144,14 +156,14 @@ fn passes(plan: Plan, goals: Sequencing, outcomes: [Outcome]) -> Bool {
 }
 
 fn meets_molecules(goals: Sequencing, outcomes: [Outcome]) -> Bool {
-  claim result == has_molecules(goals, outcomes)
+  claim result == meets_molecules_by_rule(goals, outcomes)
 
   outcomes.sum(each => each.molecules_read) >= Int(goals.required_molecules)
 }
 
 // Multiplying out keeps this exact, and lets a trial with no reads meet it.
 fn meets_duplicates(goals: Sequencing, outcomes: [Outcome]) -> Bool {
-  claim result == has_few_duplicates(goals, outcomes)
+  claim result == meets_duplicates_by_rule(goals, outcomes)
 
   duplicates = outcomes.sum(each => each.duplicates)
   reads = outcomes.sum(each => each.reads)

@@ -234,7 +234,10 @@ fn made_up_study() -> (Plan, Study) {
     balance: Balance { starting: 320, copies: 648, removed: 242 },
   }
 
-  (plan, Study { summaries: [summary], recommended_cycles: none })
+  (
+    plan,
+    Study { summaries: [summary], recommended_cycles: none, depths: [], recommended_depth: none },
+  )
 }
 
 test "each number is in its own column" {

@@ -10,9 +10,12 @@ import ./trial { reagents_cover }
 pub data Study {
   summaries: List<Summary>,  // one for each tested count, fewest cycles first
   recommended_cycles: Count?,
-  depths: List<DepthSummary> = [],  // one for each tested depth, least first
-  recommended_depth: Count? = none,
+  depths: List<DepthSummary>,  // one for each tested depth, least first
+  recommended_depth: Count?,
 }
+
+// The part of a study that comes before any depth is tried.
+data CycleStudy { summaries: List<Summary>, recommended_cycles: Count? }
 
 // A depth that passes with more cycles than were recommended.
 pub data Fallback { cycles: Count, depth: Count, trials_passing: Count }
@@ -31,10 +34,11 @@ pub fn run_study(plan: Plan) -> Study uses nothing {
     result.depths.is_empty() and result.recommended_depth is none
   }
 
-  study = study_cycles(Plan { ..plan, sequencing: none })
-  depths = if study.recommended_cycles is some(cycles) { try_depths(plan, cycles) } else { [] }
-  recommended_depth = least_passing(plan, depths)
-  Study { ..study, depths, recommended_depth }
+  // With `sequencing` cleared, the counts' results can't depend on it.
+  CycleStudy { summaries, recommended_cycles } = study_cycles(Plan { ..plan, sequencing: none })
+  depths = if recommended_cycles is some(cycles) { try_depths(plan, cycles) } else { [] }
+  recommended_depth = least_passing(plan, depths)?.depth
+  Study { summaries, recommended_cycles, depths, recommended_depth }
 }
 
 // If the study recommends a count but no depth, finds the fewest greater tested cycles at which a
@@ -73,9 +77,7 @@ pub fn find_fallback(plan: Plan, study: Study) -> Fallback? uses nothing {
   for cycles in in_order(plan.cycles) {
     if cycles <= recommended { continue }
     depths = try_depths(plan, cycles)
-    least = depths.first_where(
-      tried => meets_share(tried.trials_passing, plan.trials, plan.required_share)
-    ) else continue
+    least = least_passing(plan, depths) else continue
     return Fallback { cycles, depth: least.depth, trials_passing: least.trials_passing }
   }
 
@@ -114,8 +116,7 @@ pub proof fn fallback_is_as_if_listed_alone(
   prove is_least_passing(listed, goals, cycles, found.depth)
 }
 
-// Returns a study with no depths.
-fn study_cycles(plan: Plan) -> Study {
+fn study_cycles(plan: Plan) -> CycleStudy {
   claim if result.recommended_cycles is some(recommended) {
     plan.cycles.has(recommended) and is_enough(plan, recommended)
   }
@@ -155,7 +156,7 @@ fn study_cycles(plan: Plan) -> Study {
       summary => meets_share(summary.trials_reaching_yield, plan.trials, plan.required_share)
     )
     .map(summary => summary.cycles)
-  Study { summaries, recommended_cycles }
+  CycleStudy { summaries, recommended_cycles }
 }
 
 fn try_depths(plan: Plan, cycles: Count) -> List<DepthSummary> {
@@ -170,16 +171,14 @@ fn try_depths(plan: Plan, cycles: Count) -> List<DepthSummary> {
 }
 
 // Every depth is looked at in turn, since a greater one can fail where a lesser one passes.
-fn least_passing(plan: Plan, depths: [DepthSummary]) -> Count? {
+fn least_passing(plan: Plan, depths: [DepthSummary]) -> read DepthSummary? {
   claim every cycles: Count {
     if plan.sequencing is some(goals) and has_each_depth(plan, goals, cycles, depths) {
-      is_least_passing(plan, goals, cycles, result)
+      is_least_passing(plan, goals, cycles, result?.depth)
     }
   }
 
-  depths
-    .first_where(tried => meets_share(tried.trials_passing, plan.trials, plan.required_share))
-    .map(tried => tried.depth)
+  depths.first_where(tried => meets_share(tried.trials_passing, plan.trials, plan.required_share))
 }
 
 // Returns each count once, fewest first.
