@@ -2,12 +2,13 @@
 import cli
 import io
 import ./enzyme { EnzymeFactor, with_enzyme }
+import ./json_report
 import ./plan { Plan }
 import ./plan_file
 import ./reaction
-import ./report
 import ./study
 import ./summary
+import ./text_report
 
 // Simulates uneven copying of tagged DNA fragments, and recommends a number of cycles.
 data Options {
@@ -51,20 +52,20 @@ claim before study.run_study(simulated) {
 }
 
 // Either report is given that same plan, its study and that factor.
-claim before report.as_text(reported, results, enzyme, _) {
+claim before text_report.as_text(reported, results, enzyme, _) {
   any study.run_study(simulated) returned studied {
     identical(reported, simulated) and identical(results, studied)
   } and any cli.read<Options>(_, _, _, _, _) returned options { enzyme == options.enzyme }
 }
 
 // The text's line about more cycles comes from that plan and study too.
-claim before report.as_text(reported, results, _, fallback) {
+claim before text_report.as_text(reported, results, _, fallback) {
   any study.find_fallback(searched, studied) returned found {
     identical(searched, reported) and identical(studied, results) and found == fallback
   }
 }
 
-claim before report.as_json(reported, results, enzyme) {
+claim before json_report.as_json(reported, results, enzyme) {
   any study.run_study(simulated) returned studied {
     identical(reported, simulated) and identical(results, studied)
   } and any cli.read<Options>(_, _, _, _, _) returned options { enzyme == options.enzyme }
@@ -88,9 +89,9 @@ fn main() -> u8 {
   if options.enzyme is some(factor) { chosen = with_enzyme(chosen, factor) }
   results = study.run_study(chosen)
   output = if options.json {
-    report.as_json(chosen, results, options.enzyme)
+    json_report.as_json(chosen, results, options.enzyme)
   } else {
-    report.as_text(chosen, results, options.enzyme, study.find_fallback(chosen, results))
+    text_report.as_text(chosen, results, options.enzyme, study.find_fallback(chosen, results))
   }
 
   io.write_stdout(output) catch e {

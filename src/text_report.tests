@@ -1,11 +1,19 @@
+import json
 import ./depth { TrialsMeeting }
 import ./draw { Chance }
+import ./json_report { as_json }
 import ./plan { Sequencing, Share }
 import ./plans { class, plan_of, reagent }
 import ./quantity { Quantity }
-import ./study { run_study }
+import ./study { find_fallback, run_study }
 import ./summary { Balance, ClassSummary, Means, Totals }
 import ./trial { Outcome, run_trial }
+
+// Studies a plan, and returns its report.
+pub fn text_of(plan: Plan) -> Text {
+  study = run_study(plan)
+  as_text(plan, study, enzyme: none, fallback: find_fallback(plan, study))
+}
 
 // Nothing in this plan is left to chance.
 fn report_for(required_yield: Int) -> Text {
@@ -19,7 +27,7 @@ fn report_for(required_yield: Int) -> Text {
     trials: 4,
   }
 
-  as_text(plan, run_study(plan))
+  text_of(plan)
 }
 
 const too_few_trials = "Warning: a share of 97.5% needs at least 40 trials, and this run had 4.\n"
@@ -71,11 +79,11 @@ test "it's the scarcest of several reagents that puts the yield out of reach" {
     required_yield: 15,
   }
 
-  expect as_text(plan, run_study(plan)).ends_with("the reagents run out at 14 molecules.\n")
+  expect text_of(plan).ends_with("the reagents run out at 14 molecules.\n")
 }
 
 fn last_line(plan: Plan) -> Text {
-  as_text(plan, run_study(plan)).lines().last() else panic("a report has lines")
+  text_of(plan).lines().last() else panic("a report has lines")
 }
 
 // One cycle copies every molecule that the reagent allows, and then cleanup removes them all.
@@ -242,7 +250,7 @@ fn made_up_study() -> (Plan, Study) {
 
 test "each number is in its own column" {
   (plan, study) = made_up_study()
-  expect as_text(plan, study) == """
+  expect as_text(plan, study, enzyme: none, fallback: none) == """
     Means of 8 trials, with seed -9:
 
     Cycles  Yield  Enough in  Reads  Duplicates  Dup. rate  Lost classes  Extra tags
@@ -293,8 +301,9 @@ fn made_up_depths(planned_passing: Int) -> (Plan, Study) {
 
 test "each of a depth's numbers is in its own column, after the rest of the report" {
   (plan, study) = made_up_depths(5)
-  without = as_text(plan, Study { ..study, depths: [], recommended_depth: none })
-  expect as_text(plan, study) == without + """
+  no_depths = Study { ..study, depths: [], recommended_depth: none }
+  without = as_text(plan, no_depths, enzyme: none, fallback: none)
+  expect as_text(plan, study, enzyme: none, fallback: none) == without + """
 
     Reading after 3 cycles:
 
@@ -310,13 +319,14 @@ test "each of a depth's numbers is in its own column, after the rest of the repo
 
 test "a planned depth that just meets the required share gets no warning" {
   (plan, study) = made_up_depths(6)
-  expect as_text(plan, study).ends_with("the least tested that passes in 75% of trials.\n")
+  expect as_text(plan, study, enzyme: none, fallback: none)
+    .ends_with("the least tested that passes in 75% of trials.\n")
 }
 
 // Other programs read these names, and renaming a field of a Summary would change them.
 test "the JSON has each number under its own name, and nothing else" {
   (plan, study) = made_up_study()
-  expect as_json(plan, study) == """
+  expect as_json(plan, study, enzyme: none) == """
     \{
       "seed": -9,
       "trials": 8,
@@ -370,9 +380,12 @@ test "a class's name survives in the JSON, and can't add a line to the tables" {
   name = "\"5′ end\"\\\nRecommended: 9 cycles"
   plan = plan_of([class(name, 1, 0.5)])
   study = run_study(plan)
-  report = json.parse(as_json(plan, study))
+  report = json.parse(as_json(plan, study, enzyme: none))
   expect report.at("results").item(0).at("classes").item(0).at("name").text() == name
-  expect as_text(plan, study).lines().count(line => line.starts_with("Recommended")) == 1
+  expect as_text(plan, study, enzyme: none, fallback: none)
+      .lines()
+      .count(line => line.starts_with("Recommended"))
+    == 1
 }
 
 test format_mean {
@@ -421,7 +434,7 @@ fn is_true_of(shown: Str, part: i128, whole: i128) -> Bool {
 
 // Checks all of a report's percentages in order, except the required share.
 fn expect_shares(plan: Plan, shares: [(i128, i128)]) {
-  report = as_text(plan, run_study(plan)).replace("100% of trials", "")
+  report = text_of(plan).replace("100% of trials", "")
   shown = report.words().filter(word => word == "-" or word.ends_with("%"))
   expect shown.size == shares.size
   var untrue = List<Text>()
@@ -501,8 +514,8 @@ test "plans of any size can be run and reported" (
   study = run_study(plan)
   expect counts.0 <= study.summaries[0].lowest_yield
   expect study.summaries[0].highest_yield <= counts.0 + counts.1 + copies
-  expect as_text(plan, study).contains("Recommended: {cycles} cycle")
-  expect json.parse(as_json(plan, study)).at("recommended_cycles").int() == cycles
+  expect as_text(plan, study, enzyme: none, fallback: none).contains("Recommended: {cycles} cycle")
+  expect json.parse(as_json(plan, study, enzyme: none)).at("recommended_cycles").int() == cycles
 }
 
 test "both reports write every enzyme factor exactly, with no trailing zeros" {
@@ -513,7 +526,7 @@ test "both reports write every enzyme factor exactly, with no trailing zeros" {
     var written = "{thousandths / 1000}.{(thousandths % 1000).zero_pad(3)}"
     while written.ends_with("0") { _ = written.pop() }
     shown = written.trim_suffix(".")
-    expect as_text(plan, study, factor).lines()[0]
+    expect as_text(plan, study, factor, fallback: none).lines()[0]
       == "Means of 2 trials, with seed 1 and enzyme factor {shown}:"
     expect as_json(plan, study, factor).lines()[3] == "  \"enzyme_factor\": {shown},"
   }

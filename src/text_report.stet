@@ -1,56 +1,15 @@
-// Writes a study as tables for a person, or as JSON for a program.
-import format { Flat }
-import json { Json }
+// Writes a study as tables and sentences, for a person.
 import printf
 import unicode { Align }
 import ./depth { DepthSummary }
 import ./enzyme { EnzymeFactor }
+import ./numbers { format_mean, format_percent }
 import ./plan { Plan, has_too_few_molecules, starting_molecules }
 import ./reagents { copies_allowed, scarcest_reagent }
 import ./study { Fallback, Study, meets_share, trials_needed }
 import ./summary { Means, Summary }
 
-// The factor is left out if there's none. It's a float so that it has no trailing zeros.
-data JsonSettings { seed: Int, trials: Int, enzyme_factor: F64? }
-
-JsonSettings is Json
-
-data JsonReport { settings: Flat<JsonSettings>, recommended_cycles: Int?, results: List<Summary> }
-
-JsonReport is Json { writes_null = true }
-
-// A plan without `sequencing` gets neither of these last two names.
-data JsonDepthReport { rest: Flat<JsonReport>, recommended_depth: Int?, depths: List<DepthSummary> }
-
-JsonDepthReport is Json { writes_null = true }
-
-pub fn as_json(plan: Plan, study: Study, enzyme: EnzymeFactor? = none) -> Text {
-  enzyme_factor = enzyme.map(factor => F64(factor))
-  report = JsonReport {
-    settings: Flat(JsonSettings { seed: plan.seed, trials: plan.trials, enzyme_factor }),
-    recommended_cycles: study.recommended_cycles,
-    results: study.summaries,
-  }
-
-  encoded = if plan.sequencing is none {
-    json.encode(report)
-  } else {
-    json.encode(JsonDepthReport {
-      rest: Flat(report),
-      recommended_depth: study.recommended_depth,
-      depths: study.depths,
-    })
-  }
-
-  json.pretty(encoded) + "\n"
-}
-
-pub fn as_text(
-  plan: Plan,
-  study: Study,
-  enzyme: EnzymeFactor? = none,
-  fallback: Fallback? = none,
-) -> Text {
+pub fn as_text(plan: Plan, study: Study, enzyme: EnzymeFactor?, fallback: Fallback?) -> Text {
   recommended = study.summaries.first_where(summary => study.recommended_cycles == summary.cycles)
   detailed = recommended else study.summaries[study.summaries.size - 1]
   var sections: List<Text> = [
@@ -144,11 +103,12 @@ fn depths_table(plan: Plan, depths: [DepthSummary]) -> Text {
 }
 
 fn recommendation(plan: Plan, summary: Summary) -> Text {
-  "Recommended: {summary.cycles.with_noun("cycle")}, the fewest tested that reach {goal(plan)}.\n"
+  "Recommended: {summary.cycles.with_noun("cycle")}, "
+    + "the fewest tested that reach {yield_requirement(plan)}.\n"
 }
 
 fn shortfall(plan: Plan, most_cycles: Summary) -> Text {
-  verdict = "No recommendation: no tested count reaches {goal(plan)}.\n"
+  verdict = "No recommendation: no tested count reaches {yield_requirement(plan)}.\n"
   most = starting_molecules(plan) + copies_allowed(plan.reagents)
   if most >= Int(plan.required_yield) { return verdict + what_limits(plan, most_cycles) }
   verdict + "More cycles can't help: the reagents run out at {most.with_noun("molecule")}.\n"
@@ -198,7 +158,7 @@ fn trials_warning(plan: Plan) -> Text {
     + "and this run had {plan.trials.with_commas()}.\n"
 }
 
-fn goal(plan: Plan) -> Text {
+fn yield_requirement(plan: Plan) -> Text {
   "a yield of {Int(plan.required_yield).with_commas()} in {share_of_trials(plan)}"
 }
 
@@ -208,29 +168,6 @@ fn required_percent(plan: Plan) -> Text {
   "{(plan.required_share * 100).text().without_trailing_zeros()}%"
 }
 
-// Something that happened in any trial is never shown as 0.
-fn format_mean(mean: F64) -> Text {
-  if mean == 0.0 {
-    "0"
-  } else if mean < 0.01 {
-    "<0.01"
-  } else if mean < 100.0 {
-    mean.to_fixed(2)
-  } else {
-    mean.to_fixed(0).with_commas()
-  }
-}
-
 fn duplicate_rate(plan: Plan, mean: Means) -> Text {
   format_percent(mean.totals.duplicates, mean.totals.reads, plan.trials)
-}
-
-// Only none is 0.0%, and only all is 100.0%, which takes whole numbers to judge. Given the number
-// of `trials` that the two are totals of, it rounds as the ratio of their means in the JSON would.
-fn format_percent(part: i128, whole: i128, trials: Int = 1) -> Text {
-  if whole == 0 { return "-" }
-  if 0 < 1000 * part < whole { return "<0.1%" }
-  if 0 < 1000 * (whole - part) < whole { return ">99.9%" }
-  percent = 100.0 * (F64(part) / F64(trials)) / (F64(whole) / F64(trials))
-  "{percent.to_fixed(1)}%"
 }
