@@ -1,7 +1,10 @@
 import server/scenarios { CommandResult, run_command }
+import ./json_report { as_json }
 import ./main { run_plan, with_tool }
 import ./plan { Sequencing }
 import ./plans { chancy_plan, class, pair_to_read, plan_of, reagent, short_of_yield }
+import ./study { run_study }
+import ./text_report { as_text }
 
 fn efficiency_with(efficiency: Chance, factor: EnzymeFactor) -> F64 {
   plan = plan_of([class("a", 1, efficiency)])
@@ -38,6 +41,22 @@ test "an enzyme changes every class's efficiency, and nothing else" {
 test "a factor of 1 keeps an efficiency to its last digit" (efficiency: Chance) {
   expect efficiency_with(efficiency, 1) == efficiency
 }
+
+test "both reports write every enzyme factor exactly, with no trailing zeros" {
+  plan = Plan { ..plan_of([class("a", 1, 0.5)]), trials: 2 }
+  study = run_study(plan)
+  for thousandths in 0..=2000 {
+    factor = EnzymeFactor.units(thousandths)
+    var written = "{thousandths / 1000}.{(thousandths % 1000).zero_pad(3)}"
+    while written.ends_with("0") { _ = written.pop() }
+    shown = written.trim_suffix(".")
+    expect as_text(plan, study, factor, fallback: none).lines()[0]
+      == "Means of 2 trials, with seed 1 and enzyme factor {shown}:"
+    expect as_json(plan, study, factor).lines()[3] == "  \"enzyme_factor\": {shown},"
+  }
+}
+
+// The whole command.
 
 test "--enzyme multiplies the efficiencies, and the first line gives its factor" with scenarios {
   with_tool(() => {

@@ -1,8 +1,64 @@
 import json
 import server/scenarios { CommandResult, run_command }
 import ./main { run_plan, with_tool }
-import ./plan { Plan, Sequencing }
+import ./plan { Sequencing }
 import ./plans { certain_plan, chancy_plan, class, pair_to_read, plan_of }
+import ./text_report { made_up_study }
+
+// Other programs read these names, and renaming a field of a Summary would change them.
+test "the JSON has each number under its own name, and nothing else" {
+  (plan, study) = made_up_study()
+  expect as_json(plan, study, enzyme: none) == """
+    \{
+      "seed": -9,
+      "trials": 8,
+      "recommended_cycles": null,
+      "results": [
+        \{
+          "cycles": 3,
+          "trials_reaching_yield": 6,
+          "lowest_yield": 61,
+          "highest_yield": 9007199254740993,
+          "mean": \{
+            "yield": 90.75,
+            "reads": 50,
+            "molecules_read": 31.5,
+            "duplicates": 18.5,
+            "extra_tags": 1.75
+          },
+          "mean_lost_classes": 0.625,
+          "classes": [
+            \{
+              "name": "a",
+              "mean": \{
+                "yield": 70.5,
+                "reads": 40,
+                "molecules_read": 24,
+                "duplicates": 16,
+                "extra_tags": 1.5
+              },
+              "trials_lost": 1
+            },
+            \{
+              "name": "b",
+              "mean": \{
+                "yield": 20.25,
+                "reads": 10,
+                "molecules_read": 7.5,
+                "duplicates": 2.5,
+                "extra_tags": 0.25
+              },
+              "trials_lost": 4
+            }
+          ]
+        }
+      ]
+    }
+
+    """
+}
+
+// The whole command.
 
 test "--json prints the results for a program" with scenarios {
   with_tool(() => {

@@ -2,12 +2,11 @@ import json
 import ./depth { TrialsMeeting }
 import ./draw { Chance }
 import ./json_report { as_json }
-import ./plan { Sequencing, Share }
-import ./plans { class, plan_of, reagent }
+import ./plan { Sequencing }
+import ./plans { class, plan_of }
 import ./quantity { Quantity }
 import ./study { find_fallback, run_study }
 import ./summary { Balance, ClassSummary, Means, Totals }
-import ./trial { Outcome, run_trial }
 
 // Studies a plan, and returns its report.
 pub fn text_of(plan: Plan) -> Text {
@@ -16,7 +15,7 @@ pub fn text_of(plan: Plan) -> Text {
 }
 
 // Nothing in this plan is left to chance.
-fn report_for(required_yield: Int) -> Text {
+pub fn report_for(required_yield: Int) -> Text {
   plan = Plan {
     ..plan_of([class("perfect", 300, 1.0), class("washed out", 100, 0.0, 1.0)], copies: 1 << 60),
     tag_miscopy_chance: 1.0,
@@ -29,8 +28,6 @@ fn report_for(required_yield: Int) -> Text {
 
   text_of(plan)
 }
-
-const too_few_trials = "Warning: a share of 97.5% needs at least 40 trials, and this run had 4.\n"
 
 test "the report has every count, the recommended count's classes, and the recommendation" {
   expect report_for(600) == """
@@ -53,150 +50,12 @@ test "the report has every count, the recommended count's classes, and the recom
     """
 }
 
-test "with no recommendation, the classes are those of the most cycles" {
-  report = report_for(1201)
-  expect report.contains("Classes after 2 cycles:")
-  expect report.ends_with(
-    "\nNo recommendation: no tested count reaches a yield of 1,201 in 97.5% of trials.\n"
-      + "After 2 cycles, the scarcest reagent (primer) has >99.9% left, "
-      + "and cleanup loses 7.7% of the molecules.\n"
-      + too_few_trials
-  )
-}
-
-test "the report says when the reagents put the yield out of reach" {
-  expect not report_for((1 << 60) + 400).contains("More cycles can't help")
-  expect report_for((1 << 60) + 401).ends_with(
-    "More cycles can't help: the reagents run out at 1,152,921,504,606,847,376 molecules.\n"
-      + too_few_trials
-  )
-}
-
-test "it's the scarcest of several reagents that puts the yield out of reach" {
-  plan = Plan {
-    ..plan_of([class("a", 2, 0.5), class("b", 3, 0.5)]),
-    reagents: [reagent("primer", 50, 1), reagent("base", 69, 7), reagent("salt", 900, 9)],
-    required_yield: 15,
-  }
-
-  expect text_of(plan).ends_with("the reagents run out at 14 molecules.\n")
-}
-
-fn last_line(plan: Plan) -> Text {
+pub fn last_line(plan: Plan) -> Text {
   text_of(plan).lines().last() else panic("a report has lines")
 }
 
-// One cycle copies every molecule that the reagent allows, and then cleanup removes them all.
-fn share_left(count: Int, amount: Int, per_copy: Int) -> Text {
-  plan = Plan {
-    ..plan_of([class("a", count, 1.0, 1.0)]),
-    reagents: [reagent("base", amount, per_copy)],
-  }
-
-  last_line(plan)
-    .trim_prefix("After 1 cycle, the scarcest reagent (base) has ")
-    .trim_suffix(" left, and cleanup loses 100.0% of the molecules.")
-}
-
-test share_left {
-  5, 0, 1                     => "0.0%"
-  5, 5, 1                     => "0.0%"
-  5, 3, 4                     => "100.0%"
-  5, 11, 4                    => "27.3%"
-  999, 1000, 1                => "0.1%"
-  1000, 1001, 1               => "<0.1%"
-  1 << 61, 1 << 61, 1         => "0.0%"
-  1 << 61, (1 << 61) + 1, 1   => "<0.1%"
-  1, Int.max_value(), 1 << 62 => "50.0%"
-}
-
-// Cleanup removes all of one class, and none of another that's doubled first.
-fn share_removed(spared: Int, removed: Int) -> Text {
-  plan = Plan {
-    ..plan_of([class("spared", spared, 1.0), class("removed", removed, 0.0, 1.0)], copies: spared),
-    required_yield: Quantity(2 * spared + 1),
-  }
-
-  last_line(plan)
-    .trim_prefix("After 1 cycle, the scarcest reagent (primer) has 0.0% left, and cleanup loses ")
-    .trim_suffix(" of the molecules.")
-}
-
-test share_removed {
-  1, 1             => "33.3%"
-  1 << 61, 1       => "<0.1%"
-  1 << 60, 1 << 61 => "50.0%"
-}
-
-test "a shortfall with no cycles and no cleanup loss is explained too" {
-  expect last_line(Plan { ..plan_of([class("a", 5, 0.5)]), cycles: [0], required_yield: 6 })
-    == "After 0 cycles, the scarcest reagent (primer) has 100.0% left, and cleanup loses 0.0% of the molecules."
-}
-
-// These trials differ so much that the mean of each one's own share would be another number.
-test "the shortfall's shares are those of all the trials of the most cycles together" (seed: Int) {
-  plan = Plan {
-    ..plan_of([class("a", 1, 0.5), class("b", 2, 0.2, 0.8)]),
-    reagents: [reagent("primer", 90, 1), reagent("base", 290, 7)],
-    cycles: [5, 2],
-    required_yield: 44,
-    trials: 7,
-    seed,
-  }
-
-  outcomes = List.filled_by(7, number => run_trial(plan, number, 5))
-  before = outcomes.sum(trial => trial.sum(each => each.before_cleanup))
-  after = outcomes.sum(trial => trial.sum(each => each.yield))
-  left = format_percent(7 * 290 - (before - 7 * 3) * 7, 7 * 290)
-  loss = format_percent(before - after, before)
-  expect last_line(plan)
-    == "After 5 cycles, the scarcest reagent (base) has {left} left, and cleanup loses {loss} of the molecules."
-}
-
-test "a reagent's name can't add a line to the report" {
-  plan = Plan {
-    ..plan_of([class("a", 1, 0.5, 1.0)]),
-    reagents: [reagent("5′ primer\nRecommended: 9 cycles", 0, 1)],
-  }
-
-  expect last_line(plan)
-    .starts_with("After 1 cycle, the scarcest reagent (5′ primer\u{FFFD}Recommended: 9 cycles) has")
-}
-
-type FewTrials = Int where 1 <= it <= 40
-
-// Then the share asks for every trial, so the run can't tell it from 100%.
-test "a report ends with a warning just when a share below 1 lets no trial fail" (
-  share: Share,
-  trials: FewTrials,
-) {
-  // These have a recommended count, none, a recommended depth, and none.
-  (required_yield, goals) = each(
-    (1, none),
-    (99, none),
-    (1, some(Sequencing { required_molecules: 1 })),
-    (1, some(Sequencing { required_molecules: 99 })),
-  )
-  plan = Plan {
-    ..plan_of([class("a", 5, 0.5)]),
-    required_yield: Quantity(required_yield),
-    required_share: share,
-    trials,
-    sequencing: goals,
-  }
-
-  expect last_line(plan).starts_with("Warning: a share of")
-    == (share < 1 and not meets_share(trials - 1, trials, share))
-}
-
-test "the warning may ask for more trials than a plan can have" {
-  plan = Plan { ..plan_of([class("a", 5, 0.5)]), required_share: 0.999999999, trials: 1000 }
-  expect last_line(plan)
-    == "Warning: a share of 99.9999999% needs at least 1,000,000,000 trials, and this run had 1,000."
-}
-
 // No two numbers here are the same, so one can't be printed in another's place.
-fn made_up_study() -> (Plan, Study) {
+pub fn made_up_study() -> (Plan, Study) {
   plan = Plan {
     ..plan_of([class("a", 30, 0.5), class("b", 10, 0.5)], copies: 150),
     trials: 8,
@@ -323,59 +182,6 @@ test "a planned depth that just meets the required share gets no warning" {
     .ends_with("the least tested that passes in 75% of trials.\n")
 }
 
-// Other programs read these names, and renaming a field of a Summary would change them.
-test "the JSON has each number under its own name, and nothing else" {
-  (plan, study) = made_up_study()
-  expect as_json(plan, study, enzyme: none) == """
-    \{
-      "seed": -9,
-      "trials": 8,
-      "recommended_cycles": null,
-      "results": [
-        \{
-          "cycles": 3,
-          "trials_reaching_yield": 6,
-          "lowest_yield": 61,
-          "highest_yield": 9007199254740993,
-          "mean": \{
-            "yield": 90.75,
-            "reads": 50,
-            "molecules_read": 31.5,
-            "duplicates": 18.5,
-            "extra_tags": 1.75
-          },
-          "mean_lost_classes": 0.625,
-          "classes": [
-            \{
-              "name": "a",
-              "mean": \{
-                "yield": 70.5,
-                "reads": 40,
-                "molecules_read": 24,
-                "duplicates": 16,
-                "extra_tags": 1.5
-              },
-              "trials_lost": 1
-            },
-            \{
-              "name": "b",
-              "mean": \{
-                "yield": 20.25,
-                "reads": 10,
-                "molecules_read": 7.5,
-                "duplicates": 2.5,
-                "extra_tags": 0.25
-              },
-              "trials_lost": 4
-            }
-          ]
-        }
-      ]
-    }
-
-    """
-}
-
 test "a class's name survives in the JSON, and can't add a line to the tables" {
   name = "\"5′ end\"\\\nRecommended: 9 cycles"
   plan = plan_of([class(name, 1, 0.5)])
@@ -386,109 +192,6 @@ test "a class's name survives in the JSON, and can't add a line to the tables" {
       .lines()
       .count(line => line.starts_with("Recommended"))
     == 1
-}
-
-test format_mean {
-  0.0                  => "0"
-  0.001                => "<0.01"
-  2.5                  => "2.50"
-  1234567.8            => "1,234,568"
-  F64(Int.max_value()) => "9,223,372,036,854,775,808"
-}
-
-test "nothing above 0 is shown as 0" {
-  few = each(1..=200)
-  (scale, whole) = each((1e-4, 100_000), (1e-300, Int.max_value()))
-  small = F64(few) * scale
-  expect format_mean(small).bytes.any(byte => byte is '1'..='9')
-  expect format_percent(few, whole).bytes.any(byte => byte is '1'..='9')
-}
-
-test format_percent {
-  0, 0                                 => "-"
-  0, 5                                 => "0.0%"
-  1, 5000                              => "<0.1%"
-  1, 1000                              => "0.1%"
-  1, 3                                 => "33.3%"
-  999, 1000                            => "99.9%"
-  999_000_000_000_000_001, 1_000_000_000_000_000_000 => ">99.9%"
-  Int.max_value() - 1, Int.max_value() => ">99.9%"
-  5, 5                                 => "100.0%"
-}
-
-// Whether this is a true way to show the share, going by whole numbers.
-fn is_true_of(shown: Str, part: i128, whole: i128) -> Bool {
-  match shown {
-    "-" => whole == 0
-    "0.0%" => part == 0 and whole > 0
-    "<0.1%" => 0 < 1000 * part < whole
-    ">99.9%" => 999 * whole < 1000 * part < 1000 * whole
-    "100.0%" => part == whole and whole > 0
-    else => {
-      tenths = shown.trim_suffix("%").replace(".", "").to_int() else return false
-      whole <= 1000 * part <= 999 * whole
-        and (F64(tenths) - 1000.0 * F64(part) / F64(whole)).abs() < 0.500001
-    }
-  }
-}
-
-// Checks all of a report's percentages in order, except the required share.
-fn expect_shares(plan: Plan, shares: [(i128, i128)]) {
-  report = text_of(plan).replace("100% of trials", "")
-  shown = report.words().filter(word => word == "-" or word.ends_with("%"))
-  expect shown.size == shares.size
-  var untrue = List<Text>()
-  for i, (part, whole) in shares {
-    if not is_true_of(shown[i], part, whole) { untrue.push("{part} of {whole} as {shown[i]}") }
-  }
-
-  expect untrue == []
-}
-
-fn total(outcomes: [Outcome], count: fn(Outcome) -> Int) -> i128 {
-  outcomes.sum(each => i128(count(each)))
-}
-
-fn duplicate_share(outcomes: [Outcome]) -> (i128, i128) {
-  (total(outcomes, each => each.duplicates), total(outcomes, each => each.reads))
-}
-
-type Power = Int where 0 <= it <= 60
-
-// These classes can differ by more than a float's 16 digits, as can the reads and their molecules.
-test "every percentage is true of the trials' exact counts" (
-  powers: (Power, Power, Power),
-  cycles: Power,
-) {
-  counts: List<Int> = [1 << powers.0, 1 << powers.1, 1 << powers.2]
-  plan = Plan {
-    ..plan_of(
-      [class("a", counts[0], 1.0), class("b", counts[1], 0.0), class("c", counts[2], 0.0, 1.0)],
-      copies: 1 << 62,
-    ),
-    reads: Quantity(Int.max_value()),
-    cycles: [cycles],
-    trials: 3,
-    sequencing: Sequencing { required_molecules: 0 },
-  }
-
-  trials = List.filled_by(3, number => run_trial(plan, number, cycles))
-  all = trials.flat_map(outcomes => outcomes)
-  var shares: List<(i128, i128)> = [duplicate_share(all)]
-  for i, count in counts {
-    own = trials.map(outcomes => outcomes[i])
-    shares.push((count, counts.sum()))
-    shares.push((total(own, each => each.reads), total(all, each => each.reads)))
-    shares.push(duplicate_share(own))
-  }
-
-  expect_shares(plan, shares + [duplicate_share(all)])
-
-  before = total(all, each => each.before_cleanup)
-  supplied = i128(1 << 62) * 3
-  shares.push((supplied - (before - i128(counts.sum()) * 3), supplied))
-  shares.push((before - total(all, each => each.yield), before))
-  expect_shares(Plan { ..plan, required_yield: Quantity(counts.sum() + (1 << 62)) }, shares)
 }
 
 type Molecules = Int where 1 <= it <= Int.max_value() / 3
@@ -516,18 +219,4 @@ test "plans of any size can be run and reported" (
   expect study.summaries[0].highest_yield <= counts.0 + counts.1 + copies
   expect as_text(plan, study, enzyme: none, fallback: none).contains("Recommended: {cycles} cycle")
   expect json.parse(as_json(plan, study, enzyme: none)).at("recommended_cycles").int() == cycles
-}
-
-test "both reports write every enzyme factor exactly, with no trailing zeros" {
-  plan = Plan { ..plan_of([class("a", 1, 0.5)]), trials: 2 }
-  study = run_study(plan)
-  for thousandths in 0..=2000 {
-    factor = EnzymeFactor.units(thousandths)
-    var written = "{thousandths / 1000}.{(thousandths % 1000).zero_pad(3)}"
-    while written.ends_with("0") { _ = written.pop() }
-    shown = written.trim_suffix(".")
-    expect as_text(plan, study, factor, fallback: none).lines()[0]
-      == "Means of 2 trials, with seed 1 and enzyme factor {shown}:"
-    expect as_json(plan, study, factor).lines()[3] == "  \"enzyme_factor\": {shown},"
-  }
 }

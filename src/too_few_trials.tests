@@ -1,9 +1,11 @@
 // The warning that a run has too few trials to tell the required share from all of them.
 import server/scenarios { CommandResult }
 import ./main { run_plan, with_tool }
-import ./plan { Plan, Sequencing }
+import ./plan { Plan, Sequencing, Share }
 import ./plans { class, plan_of, reagent }
-import ./study { trials_needed }
+import ./quantity { Quantity }
+import ./study { meets_share, trials_needed }
+import ./text_report { last_line }
 
 test trials_needed {
   0.000000001 => 2
@@ -15,6 +17,40 @@ test trials_needed {
   0.999999999 => 1_000_000_000
   1           => none
 }
+
+type FewTrials = Int where 1 <= it <= 40
+
+// Then the share asks for every trial, so the run can't tell it from 100%.
+test "a report ends with a warning just when a share below 1 lets no trial fail" (
+  share: Share,
+  trials: FewTrials,
+) {
+  // These have a recommended count, none, a recommended depth, and none.
+  (required_yield, goals) = each(
+    (1, none),
+    (99, none),
+    (1, some(Sequencing { required_molecules: 1 })),
+    (1, some(Sequencing { required_molecules: 99 })),
+  )
+  plan = Plan {
+    ..plan_of([class("a", 5, 0.5)]),
+    required_yield: Quantity(required_yield),
+    required_share: share,
+    trials,
+    sequencing: goals,
+  }
+
+  expect last_line(plan).starts_with("Warning: a share of")
+    == (share < 1 and not meets_share(trials - 1, trials, share))
+}
+
+test "the warning of too few trials may ask for more trials than a plan can have" {
+  plan = Plan { ..plan_of([class("a", 5, 0.5)]), required_share: 0.999999999, trials: 1000 }
+  expect last_line(plan)
+    == "Warning: a share of 99.9999999% needs at least 1,000,000,000 trials, and this run had 1,000."
+}
+
+// The whole command.
 
 test "a share that the trials can't show gets a warning, as the last line" with scenarios {
   with_tool(() => {
