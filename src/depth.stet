@@ -6,22 +6,22 @@
 import json { Json }
 import ./draw { Count }
 import ./plan { CycleCounts, Plan, PositiveQuantity, Rate, Sequencing, has_too_few_molecules }
-import ./summary { ClassSummary, Means, Summary, run_each_trial, run_trials, summarize }
+import ./summary { ClassSummary, Summary, Totals, run_each_trial, run_trials, summarize }
 import ./trial { Outcome, run_trial }
 
 // The trials that meet each goal, whatever else they miss.
 pub data TrialsMeeting { molecules: Count, duplicates: Count, classes: Count }
 
+pub TrialsMeeting is Json
+
 pub data DepthSummary {
   depth: Count,
   trials_passing: Count,
   trials_meeting: TrialsMeeting,
-  mean: Means,
+  totals: Totals,
   mean_lost_classes: F64,
   classes: List<ClassSummary>,
 }
-
-pub DepthSummary is Json
 
 pub fn try_depth(
   plan: Plan,
@@ -53,7 +53,7 @@ pub fn try_depth(
       duplicates: trials.count(outcomes => meets_duplicates(goals, outcomes)),
       classes: trials.count(outcomes => meets_classes(goals, outcomes)),
     },
-    mean: summary.mean,
+    totals: summary.totals,
     mean_lost_classes: summary.mean_lost_classes,
     classes: summary.classes,
   }
@@ -137,7 +137,7 @@ spec fn meets_classes_by_rule(goals: Sequencing, outcomes: [Outcome]) -> Bool {
 }
 
 spec fn is_as_by_hand(tried: DepthSummary, by_hand: Summary) -> Bool {
-  identical(tried.mean, by_hand.mean)
+  identical(tried.totals, by_hand.totals)
     and identical(tried.mean_lost_classes, by_hand.mean_lost_classes)
     and identical(tried.classes, by_hand.classes)
 }

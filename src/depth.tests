@@ -80,7 +80,7 @@ test "a depth's numbers are those of the plan with that many reads" (seed: Int) 
   depth = Quantity(each(1, 9, 1000))
   tried = try_depth(plan, goals, 3, depth)
   by_hand = run_trials(Plan { ..plan, reads: depth }, 3)
-  expect tried.depth == Int(depth) and tried.mean == by_hand.mean
+  expect tried.depth == Int(depth) and tried.totals == by_hand.totals
   expect tried.mean_lost_classes == by_hand.mean_lost_classes and tried.classes == by_hand.classes
 }
 

@@ -5,7 +5,7 @@ import ./plan { Sequencing }
 import ./plans { certain_plan, chancy_plan, class, pair_to_read, plan_of }
 import ./text_report { made_up_study }
 
-// Other programs read these names, and renaming a field of a Summary would change them.
+// Other programs read these names, and renaming a field of a Json type would change them.
 test "the JSON has each number under its own name, and nothing else" {
   (plan, study) = made_up_study()
   expect as_json(plan, study, enzyme: none) == """

@@ -32,6 +32,13 @@ test format_percent {
   5, 5                                 => "100.0%"
 }
 
+// 1/16 is 6.25%, but a third divided by sixteen thirds is a little less.
+test "a share of the reads rounds as the ratio of the JSON's means does" {
+  all = Totals { trials: 3, yield: 16, reads: 16, molecules_read: 15, duplicates: 1, extra_tags: 0 }
+  expect format_percent_of_reads(all.duplicates, all) == "6.2%"
+  expect format_percent(all.duplicates, all.reads) == "6.3%"
+}
+
 // Whether this is a true way to show the share, going by whole numbers.
 fn is_true_of(shown: Str, part: i128, whole: i128) -> Bool {
   match shown {

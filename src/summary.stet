@@ -6,38 +6,48 @@ import ./plan { Plan, starting_molecules }
 import ./reagents { copies_allowed }
 import ./trial { Outcome, reagents_cover, run_trial }
 
-// An Outcome's counts, averaged over the trials.
-pub data Means {
-  yield: F64,
-  reads: F64,
-  molecules_read: F64,
-  duplicates: F64,
-  extra_tags: F64,
-  totals: Totals = Totals {},
+// The counts that are reported, added up over the trials. They're kept exact, since a mean is too
+// coarse to tell nearly all the reads from all.
+pub data Totals {
+  trials: Count,
+  yield: i128,
+  reads: i128,
+  molecules_read: i128,
+  duplicates: i128,
+  extra_tags: i128,
 }
 
-pub Means is Json { skip totals }
+pub data Means { yield: F64, reads: F64, molecules_read: F64, duplicates: F64, extra_tags: F64 }
 
-// The sums behind two of the means, which are too coarse to tell nearly all the reads from all.
-pub data Totals { reads: i128 = 0, duplicates: i128 = 0 }
+pub Means is Json
 
-pub data ClassSummary { name: Text, mean: Means, trials_lost: Count }
+pub fn Totals.means(self) -> Means {
+  Means {
+    yield: @per_trial(@yield),
+    reads: @per_trial(@reads),
+    molecules_read: @per_trial(@molecules_read),
+    duplicates: @per_trial(@duplicates),
+    extra_tags: @per_trial(@extra_tags),
+  }
+}
 
-// The molecules of every class in every trial, which may be more than an Int can count.
-pub data Balance { starting: i128 = 0, copies: i128 = 0, removed: i128 = 0 }
+pub fn Totals.per_trial(self, total: i128) -> F64 { F64(total) / F64(@trials) }
+
+pub data ClassSummary { name: Text, totals: Totals, trials_lost: Count }
 
 pub data Summary {
   cycles: Count,
   trials_reaching_yield: Count,
   lowest_yield: Count,
   highest_yield: Count,
-  mean: Means,
+  totals: Totals,  // of all the classes together
+  total_before_cleanup: i128,
   mean_lost_classes: F64,
   classes: List<ClassSummary>,
-  balance: Balance = Balance {},
 }
 
-pub Summary is Json { skip balance }
+// Where the molecules of every class in every trial came from, and how many cleanup removed.
+pub data Balance { starting: i128, copies: i128, removed: i128 }
 
 pub fn run_trials(plan: Plan, cycles: Count) -> Summary {
   claim result.cycles == cycles
@@ -65,17 +75,25 @@ pub fn run_trials(plan: Plan, cycles: Count) -> Summary {
   }
 
   // The starting molecules plus the copies, less those that cleanup removed, are the yield.
-  claim result.balance.starting == plan.trials * plan.classes.sum(class => Int(class.count))
-  claim result.balance.starting + result.balance.copies == range_list(0, plan.trials)
+  spec balance = balance_of(plan, result)
+  claim balance.starting == plan.trials * plan.classes.sum(class => Int(class.count))
+  claim balance.starting + balance.copies == range_list(0, plan.trials)
     .sum(number => run_trial(plan, number, cycles).sum(each => each.before_cleanup))
-  claim result.balance.starting + result.balance.copies - result.balance.removed
-    == range_list(0, plan.trials)
-      .sum(number => run_trial(plan, number, cycles).sum(each => each.yield))
+  claim balance.starting + balance.copies - balance.removed == range_list(0, plan.trials)
+    .sum(number => run_trial(plan, number, cycles).sum(each => each.yield))
 
   // The copies never leave a reagent with less than nothing, or with more than there was.
-  claim 0 <= result.balance.copies <= copies_allowed(plan.reagents) * plan.trials
+  claim 0 <= balance.copies <= copies_allowed(plan.reagents) * plan.trials
 
   trials = run_each_trial(plan, cycles)
+
+  // These save the prover a long search for the balance.
+  prove trials.sum(outcomes => outcomes.sum(each => each.before_cleanup))
+    == range_list(0, plan.trials)
+      .sum(number => run_trial(plan, number, cycles).sum(each => each.before_cleanup))
+  prove trials.sum(outcomes => outcomes.sum(each => each.yield)) == range_list(0, plan.trials)
+    .sum(number => run_trial(plan, number, cycles).sum(each => each.yield))
+
   spec starting = plan.classes.sum(class => Int(class.count))
   proof sum_bounds(
     trials,
@@ -124,47 +142,53 @@ pub fn summarize(plan: Plan, cycles: Count, trials: [List<Outcome>]) -> Summary 
         == trials.count(outcomes => outcomes.get(i) is some(outcome) and outcome.reads == 0)
   }
 
-  claim result.balance.starting == trials.size * plan.classes.sum(class => Int(class.count))
-  claim result.balance.starting + result.balance.copies
+  claim result.totals.trials == trials.size
+  claim result.totals.yield == trials.sum(outcomes => outcomes.sum(each => each.yield))
+  claim result.total_before_cleanup
     == trials.sum(outcomes => outcomes.sum(each => each.before_cleanup))
-  claim result.balance.starting + result.balance.copies - result.balance.removed
-    == trials.sum(outcomes => outcomes.sum(each => each.yield))
 
-  totals = trials.map(total_of)
-  yields = totals.map(total => total.yield)
+  pooled = trials.map(pool_classes)
+  yields = pooled.map(outcome => outcome.yield)
+  prove pooled.sum(outcome => outcome.before_cleanup)
+    == trials.sum(outcomes => outcomes.sum(each => each.before_cleanup))
+  prove pooled.sum(outcome => outcome.yield)
+    == trials.sum(outcomes => outcomes.sum(each => each.yield))
   classes = List.filled_by(plan.classes.size, i => {
     outcomes = trials.map(all => all[i])
     ClassSummary {
       name: plan.classes[i].name,
-      mean: means_of(outcomes),
+      totals: totals_of(outcomes),
       trials_lost: outcomes.count(Outcome.is_lost),
     }
   })
 
   Summary {
     cycles,
-    trials_reaching_yield: totals.count(total => total.yield >= Int(plan.required_yield)),
+    trials_reaching_yield: pooled.count(outcome => outcome.yield >= Int(plan.required_yield)),
     lowest_yield: yields.min() else panic("there's at least one trial"),
     highest_yield: yields.max() else panic("there's at least one trial"),
-    mean: means_of(totals),
+    totals: totals_of(pooled),
+    total_before_cleanup: sum_of(pooled, outcome => outcome.before_cleanup),
     mean_lost_classes: F64(classes.sum(class => class.trials_lost)) / F64(trials.size),
     classes,
-    balance: balance_of(plan, totals),
   }
 }
 
-// `totals` has an item for each trial.
-fn balance_of(plan: Plan, totals: [Outcome]) -> Balance {
-  starting = i128(starting_molecules(plan)) * totals.size
-  before_cleanup = sum_of(totals, total => total.before_cleanup)
+pub fn balance_of(plan: Plan, summary: Summary) -> Balance {
+  claim result.starting == summary.totals.trials * plan.classes.sum(class => Int(class.count))
+  claim result.starting + result.copies == summary.total_before_cleanup
+  claim result.starting + result.copies - result.removed == summary.totals.yield
+
+  starting = i128(starting_molecules(plan)) * summary.totals.trials
   Balance {
     starting,
-    copies: before_cleanup - starting,
-    removed: before_cleanup - sum_of(totals, total => total.yield),
+    copies: summary.total_before_cleanup - starting,
+    removed: summary.total_before_cleanup - summary.totals.yield,
   }
 }
 
-fn total_of(outcomes: [Outcome]) -> Outcome {
+// Adds up the classes of one trial.
+fn pool_classes(outcomes: [Outcome]) -> Outcome {
   Outcome {
     before_cleanup: outcomes.sum(each => each.before_cleanup),
     yield: outcomes.sum(each => each.yield),
@@ -175,22 +199,19 @@ fn total_of(outcomes: [Outcome]) -> Outcome {
   }
 }
 
-fn means_of(outcomes: [Outcome]) -> Means {
-  Means {
-    yield: mean_of(outcomes, each => each.yield),
-    reads: mean_of(outcomes, each => each.reads),
-    molecules_read: mean_of(outcomes, each => each.molecules_read),
-    duplicates: mean_of(outcomes, each => each.duplicates),
-    extra_tags: mean_of(outcomes, each => each.extra_tags),
-    totals: Totals {
-      reads: sum_of(outcomes, each => each.reads),
-      duplicates: sum_of(outcomes, each => each.duplicates),
-    },
-  }
-}
+// `outcomes` has an item for each trial.
+fn totals_of(outcomes: [Outcome]) -> Totals {
+  claim result.trials == outcomes.size
+  claim result.yield == outcomes.sum(each => each.yield)
 
-fn mean_of(outcomes: [Outcome], count: fn(Outcome) -> Int) -> F64 {
-  F64(sum_of(outcomes, count)) / F64(outcomes.size)
+  Totals {
+    trials: outcomes.size,
+    yield: sum_of(outcomes, each => each.yield),
+    reads: sum_of(outcomes, each => each.reads),
+    molecules_read: sum_of(outcomes, each => each.molecules_read),
+    duplicates: sum_of(outcomes, each => each.duplicates),
+    extra_tags: sum_of(outcomes, each => each.extra_tags),
+  }
 }
 
 // One trial's count fits in an Int, but the sum over all the trials may not.

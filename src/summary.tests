@@ -42,48 +42,57 @@ test "a summary totals the classes and averages the trials" {
       },
     ],
   ]
-  expect summarize(plan, 2, trials) == Summary {
+  summary = summarize(plan, 2, trials)
+  expect summary == Summary {
     cycles: 2,
     trials_reaching_yield: 1,
     lowest_yield: 29,
     highest_yield: 30,
-    mean: Means {
-      yield: 29.5,
-      reads: 10.0,
-      molecules_read: 7.0,
-      duplicates: 3.0,
-      extra_tags: 1.0,
-      totals: Totals { reads: 20, duplicates: 6 },
+    totals: Totals {
+      trials: 2,
+      yield: 59,
+      reads: 20,
+      molecules_read: 14,
+      duplicates: 6,
+      extra_tags: 2,
     },
+    total_before_cleanup: 69,
     mean_lost_classes: 0.5,
     classes: [
       ClassSummary {
         name: "a",
-        mean: Means {
-          yield: 22.0,
-          reads: 8.5,
-          molecules_read: 6.0,
-          duplicates: 2.5,
-          extra_tags: 0.5,
-          totals: Totals { reads: 17, duplicates: 5 },
+        totals: Totals {
+          trials: 2,
+          yield: 44,
+          reads: 17,
+          molecules_read: 12,
+          duplicates: 5,
+          extra_tags: 1,
         },
         trials_lost: 0,
       },
       ClassSummary {
         name: "b",
-        mean: Means {
-          yield: 7.5,
-          reads: 1.5,
-          molecules_read: 1.0,
-          duplicates: 0.5,
-          extra_tags: 0.5,
-          totals: Totals { reads: 3, duplicates: 1 },
+        totals: Totals {
+          trials: 2,
+          yield: 15,
+          reads: 3,
+          molecules_read: 2,
+          duplicates: 1,
+          extra_tags: 1,
         },
         trials_lost: 1,
       },
     ],
-    balance: Balance { starting: 36, copies: 33, removed: 10 },
   }
+
+  expect summary.totals.means()
+    == Means { yield: 29.5, reads: 10.0, molecules_read: 7.0, duplicates: 3.0, extra_tags: 1.0 }
+  expect summary.classes.map(class => class.totals.means()) == [
+    Means { yield: 22.0, reads: 8.5, molecules_read: 6.0, duplicates: 2.5, extra_tags: 0.5 },
+    Means { yield: 7.5, reads: 1.5, molecules_read: 1.0, duplicates: 0.5, extra_tags: 0.5 },
+  ]
+  expect balance_of(plan, summary) == Balance { starting: 36, copies: 33, removed: 10 }
 }
 
 test "trials differ from each other, and the seed repeats them" {
@@ -107,13 +116,14 @@ test "every class that a trial loses is counted" {
 
 test "the largest yields can be averaged" {
   plan = plan_of([class("a", Int.max_value(), 1.0)], copies: 0)
-  expect run_trials(plan, 1).mean.yield == F64(Int.max_value())
+  expect run_trials(plan, 1).totals.means().yield == F64(Int.max_value())
 }
 
 test "the balance can be more than an Int holds" {
   plan = plan_of([class("a", 1 << 61, 1.0, 1.0)], copies: 1 << 61)
   all = i128(1 << 61) * 100
-  expect run_trials(plan, 1).balance == Balance { starting: all, copies: all, removed: 2 * all }
+  expect balance_of(plan, run_trials(plan, 1))
+    == Balance { starting: all, copies: all, removed: 2 * all }
 }
 
 test "the balance has the copies of the trials' own reactions, and leads to the mean yield" (
@@ -132,6 +142,7 @@ test "the balance has the copies of the trials' own reactions, and leads to the 
   }
 
   summary = run_trials(plan, 4)
-  expect summary.balance.starting == 88 and summary.balance.copies == copies
-  expect F64(88 + copies - summary.balance.removed) / 8.0 == summary.mean.yield
+  balance = balance_of(plan, summary)
+  expect balance.starting == 88 and balance.copies == copies
+  expect F64(88 + copies - balance.removed) / 8.0 == summary.totals.means().yield
 }

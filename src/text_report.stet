@@ -3,11 +3,11 @@ import printf
 import unicode { Align }
 import ./depth { DepthSummary }
 import ./enzyme { EnzymeFactor }
-import ./numbers { format_mean, format_percent }
+import ./numbers { format_mean, format_percent, format_percent_of_reads }
 import ./plan { Plan, has_too_few_molecules, starting_molecules }
 import ./reagents { copies_allowed, scarcest_reagent }
 import ./study { Fallback, Study, meets_share, trials_needed }
-import ./summary { Means, Summary }
+import ./summary { Summary, Totals, balance_of }
 
 pub fn as_text(plan: Plan, study: Study, enzyme: EnzymeFactor?, fallback: Fallback?) -> Text {
   recommended = study.summaries.first_where(summary => study.recommended_cycles == summary.cycles)
@@ -46,15 +46,16 @@ fn cycles_table(plan: Plan, summaries: [Summary]) -> Text {
   ]
   var rows: List<List<Text>> = [headings.map(heading => Text(heading))]
   for summary in summaries {
+    mean = summary.totals.means()
     rows.push([
       "{summary.cycles}",
-      format_mean(summary.mean.yield),
+      format_mean(mean.yield),
       "{summary.trials_reaching_yield}/{plan.trials}",
-      format_mean(summary.mean.reads),
-      format_mean(summary.mean.duplicates),
-      duplicate_rate(plan, summary.mean),
+      format_mean(mean.reads),
+      format_mean(mean.duplicates),
+      duplicate_rate(summary.totals),
       format_mean(summary.mean_lost_classes),
-      format_mean(summary.mean.extra_tags),
+      format_mean(mean.extra_tags),
     ])
   }
 
@@ -67,10 +68,10 @@ fn classes_table(plan: Plan, summary: Summary) -> Text {
   for i, class in summary.classes {
     rows.push([
       class.name,
-      format_mean(class.mean.yield),
+      format_mean(class.totals.per_trial(class.totals.yield)),
       format_percent(Int(plan.classes[i].count), starting),
-      format_percent(class.mean.totals.reads, summary.mean.totals.reads, plan.trials),
-      duplicate_rate(plan, class.mean),
+      format_percent_of_reads(class.totals.reads, summary.totals),
+      duplicate_rate(class.totals),
       "{class.trials_lost}/{plan.trials}",
     ])
   }
@@ -85,13 +86,14 @@ fn depths_table(plan: Plan, depths: [DepthSummary]) -> Text {
   ]
   var rows: List<List<Text>> = [headings.map(heading => Text(heading))]
   for tried in depths {
+    mean = tried.totals.means()
     rows.push([
       tried.depth.with_commas(),
-      format_mean(tried.mean.reads),
-      format_mean(tried.mean.molecules_read),
-      duplicate_rate(plan, tried.mean),
+      format_mean(mean.reads),
+      format_mean(mean.molecules_read),
+      duplicate_rate(tried.totals),
       format_mean(tried.mean_lost_classes),
-      format_mean(tried.mean.extra_tags),
+      format_mean(mean.extra_tags),
       "{tried.trials_meeting.molecules}/{plan.trials}",
       "{tried.trials_meeting.duplicates}/{plan.trials}",
       "{tried.trials_meeting.classes}/{plan.trials}",
@@ -116,7 +118,7 @@ fn shortfall(plan: Plan, most_cycles: Summary) -> Text {
 
 // Says how far the reagents and the cleanup hold the yield back.
 fn what_limits(plan: Plan, summary: Summary) -> Text {
-  balance = summary.balance
+  balance = balance_of(plan, summary)
   reagent = scarcest_reagent(plan.reagents)
   supplied = i128(Int(reagent.amount)) * plan.trials
   unused = supplied - balance.copies * reagent.per_copy
@@ -168,6 +170,4 @@ fn required_percent(plan: Plan) -> Text {
   "{(plan.required_share * 100).text().without_trailing_zeros()}%"
 }
 
-fn duplicate_rate(plan: Plan, mean: Means) -> Text {
-  format_percent(mean.totals.duplicates, mean.totals.reads, plan.trials)
-}
+fn duplicate_rate(totals: Totals) -> Text { format_percent_of_reads(totals.duplicates, totals) }

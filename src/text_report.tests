@@ -6,7 +6,7 @@ import ./plan { Sequencing }
 import ./plans { class, plan_of }
 import ./quantity { Quantity }
 import ./study { find_fallback, run_study }
-import ./summary { Balance, ClassSummary, Means, Totals }
+import ./summary { ClassSummary }
 
 // Studies a plan, and returns its report.
 pub fn text_of(plan: Plan) -> Text {
@@ -62,43 +62,36 @@ pub fn made_up_study() -> (Plan, Study) {
     seed: -9,
   }
 
-  a = Means {
-    yield: 70.5,
-    reads: 40.0,
-    molecules_read: 24.0,
-    duplicates: 16.0,
-    extra_tags: 1.5,
-    totals: Totals { reads: 320, duplicates: 128 },
+  a = Totals {
+    trials: 8,
+    yield: 564,
+    reads: 320,
+    molecules_read: 192,
+    duplicates: 128,
+    extra_tags: 12,
   }
 
-  b = Means {
-    yield: 20.25,
-    reads: 10.0,
-    molecules_read: 7.5,
-    duplicates: 2.5,
-    extra_tags: 0.25,
-    totals: Totals { reads: 80, duplicates: 20 },
-  }
+  b = Totals { trials: 8, yield: 162, reads: 80, molecules_read: 60, duplicates: 20, extra_tags: 2 }
 
   summary = Summary {
     cycles: 3,
     trials_reaching_yield: 6,
     lowest_yield: 61,
     highest_yield: 9_007_199_254_740_993,
-    mean: Means {
-      yield: 90.75,
-      reads: 50.0,
-      molecules_read: 31.5,
-      duplicates: 18.5,
-      extra_tags: 1.75,
-      totals: Totals { reads: 400, duplicates: 148 },
+    totals: Totals {
+      trials: 8,
+      yield: 726,
+      reads: 400,
+      molecules_read: 252,
+      duplicates: 148,
+      extra_tags: 14,
     },
+    total_before_cleanup: 968,
     mean_lost_classes: 0.625,
     classes: [
-      ClassSummary { name: "a", mean: a, trials_lost: 1 },
-      ClassSummary { name: "b", mean: b, trials_lost: 4 },
+      ClassSummary { name: "a", totals: a, trials_lost: 1 },
+      ClassSummary { name: "b", totals: b, trials_lost: 4 },
     ],
-    balance: Balance { starting: 320, copies: 648, removed: 242 },
   }
 
   (
@@ -135,7 +128,7 @@ fn made_up_depths(planned_passing: Int) -> (Plan, Study) {
     depth: 1200,
     trials_passing: 6,
     trials_meeting: TrialsMeeting { molecules: 6, duplicates: 8, classes: 7 },
-    mean: summary.mean,
+    totals: summary.totals,
     mean_lost_classes: summary.mean_lost_classes,
     classes: summary.classes[1..],
   }
