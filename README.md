@@ -1,17 +1,27 @@
 # copycycles
 
-Helps a lab choose how many cycles to copy scarce, tagged DNA for before sequencing it. It simulates
-uneven copying, dwindling reagents, miscopied tags, cleanup and reading, over many seeded trials. It
-reports yield, duplicates, lost classes and false extra tags for each cycle count, and recommends
-the fewest cycles that give enough material. It can also [choose how deeply to read](#choosing-a-depth),
-and [try a better or a worse enzyme](#trying-another-enzyme).
+A lab copies scarce, tagged DNA before it sequences it. Too few cycles of copying give too little
+material. With too many, the fragments that copy best crowd out the rest, and the reads fill with
+duplicates. copycycles is a command that helps you choose the number of cycles.
 
-    stet build                               # writes tmp/main
-    tmp/main examples/library.json           # or - to read the plan from standard input
-    tmp/main examples/library.json --seed 2  # other random numbers
-    tmp/main examples/library.json --json    # adds yield ranges, and every count's classes
+You describe your fragments, reagents and cleanup in a plan. The command simulates the copying, the
+cleanup and the reading many times over, and each of those runs is called a trial. It then recommends
+the fewest of your cycle counts that give enough material in enough of the trials. It can also
+[choose how deeply to read](#choosing-a-depth), and [try a better or a worse enzyme](#trying-another-enzyme).
 
-The first run prints:
+It's proved that the simulation never makes more molecules than doubling and the reagents allow, and
+that the recommendation follows from the trials. That the trials are realistic is only tested.
+[The full list](#whats-proved-and-whats-tested) is below.
+
+## Choosing a cycle count
+
+In this folder, build the program and run it on the example plan:
+
+    stet build
+    tmp/main examples/library.json
+
+That plan has four classes of fragment, and asks for 20 billion molecules in 95% of 200 trials.
+The run prints:
 
 ```text
 Means of 200 trials, with seed 1:
@@ -39,35 +49,10 @@ rare hairpin          19,243     <0.1%     <0.1%       0.0%  135/200
 Recommended: 16 cycles, the fewest tested that reach a yield of 20,000,000,000 in 95% of trials.
 ```
 
-The exit code is 0 with a recommendation, 1 with none, 2 for a bad plan or command line, 3 if the
-report couldn't be written, and 4 if a cycle count is recommended but no tested depth is.
-
-## The plan
-
-A plan is a JSON file like [examples/library.json](examples/library.json). Chances and shares run
-from 0 to 1. `count`, `amount`, `reads` and `required_yield` are whole, and may be written as `2.5e12`.
-
-| Setting | Meaning | Default |
-|-|-|-|
-| `classes`: `name`, `count` | A kind of fragment, and its starting molecules | |
-| `classes`: `efficiency` | The chance that a molecule is copied in a cycle, with full reagents | |
-| `classes`: `cleanup_loss` | The chance that a molecule is lost in cleanup, after the last cycle | 0 |
-| `reagents`: `name`, `amount` | A reagent, and how much of it there is, in any unit | |
-| `reagents`: `per_copy` | How many of those units one copy uses | 1 |
-| `tag_miscopy_chance` | The chance that a copy gets a wrong tag, which its own copies inherit | 0 |
-| `reads` | How many different molecules to read. If the yield is less, all are read | |
-| `cycles` | The cycle counts to test, each from 0 to 100 | |
-| `required_yield`, `required_share` | The molecules needed after cleanup, and in what share of trials | |
-| `trials`, `seed` | How many trials to run for each count, at most 100,000, and their seed | 100, 1 |
-| `sequencing` | Depths to try, and goals for the reads: see [Choosing a depth](#choosing-a-depth) | none |
-
-A plan with a cycle count above 100, or more than 100,000 trials, is refused before anything is
-simulated, with a message that gives the setting and its limit. So is one with `NaN`, `Infinity` or
-`-Infinity` in any setting, with a message that says what that setting accepts.
-
-In each cycle, every efficiency is multiplied by the share of the scarcest reagent that's left.
-
-## The report
+The first table has a row for each cycle count that the plan lists. Here 14 cycles never give enough
+and 16 always do, so 16 are recommended. The recommendation goes by yield alone, even if nearly all
+the reads are duplicates, so look at the other columns too. The second table shows what that count
+does to each class: the rare hairpin gets no read at all in 135 of the 200 trials.
 
 | Column | Meaning |
 |-|-|
@@ -78,33 +63,50 @@ In each cycle, every efficiency is multiplied by the share of the scarcest reage
 | Extra tags | False extra tags: the different tags in the reads, beyond one for each starting molecule read |
 | Of start, Of reads | A class's share of the starting molecules, and of the reads |
 
-Only none is `0.0%`, and only all is `100.0%`. A percentage between 0 and 0.1 is shown as `<0.1%`, and
-one between 99.9 and 100 as `>99.9%`, however near the end it is. The required share is shown exactly.
+**Few extra tags don't mean that the tags are accurate.** A miscopied tag isn't extra if it's the only
+tag that its molecule was read with. With a `tag_miscopy_chance` of 0.1 and 1,000 reads, the example
+shows 0.52 extra tags at 16 cycles, though about half of the reads would have a wrong tag.
 
-With no recommendation, the report goes on to say what holds the yield back. If the reagents couldn't
-give it even with no cleanup loss, that's "More cycles can't help". Otherwise it's a line about the
-most cycles tested, such as this one for the example with a required yield of 9e11:
+### Writing your own plan
+
+Copy [examples/library.json](examples/library.json), and change its settings. Chances and shares run
+from 0 to 1. `count`, `amount`, `reads` and `required_yield` are whole, and may be written as `2.5e12`.
+A setting with no default is required.
+
+| Setting | Meaning | Default |
+|-|-|-|
+| `classes`: `name`, `count` | A kind of fragment, and its starting molecules | |
+| `classes`: `efficiency` | The chance that a molecule is copied in a cycle, with full reagents | |
+| `classes`: `cleanup_loss` | The chance that a molecule is lost in cleanup, after the last cycle | 0 |
+| `reagents`: `name`, `amount` | A reagent, and how much of it there is, in any unit | |
+| `reagents`: `per_copy` | How many of those units one copy uses | 1 |
+| `tag_miscopy_chance` | The chance that a copy gets a wrong tag, which its own copies inherit | 0 |
+| `reads` | How many different molecules to read. If the yield is less, all are read | |
+| `cycles` | The cycle counts to test, each from 0, which is no copying, to 100 | |
+| `required_yield`, `required_share` | The molecules needed after cleanup, and in what share of trials | |
+| `trials`, `seed` | How many trials to run for each count, at most 100,000, and their seed | 100, 1 |
+| `sequencing` | Depths to try, and goals for the reads: see [Choosing a depth](#choosing-a-depth) | none |
+
+In each cycle, every efficiency is multiplied by the share of the scarcest reagent that's left.
+
+### If no count is recommended
+
+The report then goes on to say what holds the yield back. If the reagents couldn't give it even with
+no cleanup loss, it says "More cycles can't help", and you need more of them. Otherwise it has a line
+about the most cycles tested, such as this one for the example with a required yield of 9e11:
 
 ```text
 After 28 cycles, the scarcest reagent (nucleotides) has <0.1% left, and cleanup loses 30.9% of the molecules.
 ```
 
-The scarcest reagent is the one with the least `amount` divided by `per_copy`. What's left is its
-mean units left over the trials, as a share of its `amount`. The loss is the molecules that cleanup
-removed, as a share of those there were before it, over all classes and trials. If there's plenty of
-the reagent left, try more cycles. If there's little, add more of it, or improve the cleanup.
+If little of the reagent is left, more cycles can add little, so supply more of it or improve the
+cleanup. **If plenty is left, more cycles may still not be enough:**
+- Cleanup may lose too much. That same plan has 96.4% left after 16 cycles, yet 100 cycles fail too.
+  Its reagents can make about 1e12 molecules, and cleanup leaves only 6.9e11 of those.
+- The fragments may copy too poorly. With `--enzyme 0`, all of the reagent is left, and nothing is
+  ever copied.
 
-A share below 1 needs at least 1 / (1 - share) trials, rounded up: 20 for 0.95, and 1,000 for 0.999.
-With fewer, every trial has to succeed, so the run can't tell that share from 100%. The report's very
-last line then says so, with or without a recommendation, and even if a plan can't have that many:
-
-```text
-Warning: a share of 99.9% needs at least 1,000 trials, and this run had 200.
-```
-
-**Having enough trials for this rule is no guarantee.** A count or a depth whose real share is a
-little too low can still pass by chance, and more trials only make that less likely. A share of 1
-never gets the warning. It changes no exit code, and isn't in the JSON.
+To find out, add greater counts to `cycles`, up to the limit of 100, and run the plan again.
 
 ## Choosing a depth
 
@@ -179,9 +181,9 @@ FACTOR is a decimal number from 0 to 2, with at most three decimal places, and a
 exit code 2. It can be given with `--seed` and `--json`.
 
 **An efficiency stops at 1,** since a molecule is copied at most once in a cycle. So 1.25 takes both
-0.8 and 0.95 to 1, and a better enzyme does most for the classes that copy worst. Dwindling reagents
-then slow the new efficiencies as they do the plan's own. A copy's reagents, the chance of a
-miscopied tag and the cleanup don't change.
+0.8 and 0.95 to 1, and a better enzyme does most for the classes that copy worst. The report doesn't
+say which classes were held at 1. Dwindling reagents slow the new efficiencies as they do the plan's
+own. A copy's reagents, the chance of a miscopied tag and the cleanup don't change.
 
 The whole report goes by that factor, and its first line gives it. With
 `tmp/main examples/depths.json --enzyme 0.9`, the example needs two more cycles, and the same depth.
@@ -195,16 +197,6 @@ Recommended depth: 500,000, the least tested that passes in 95% of trials.
 
 With `--json`, the factor is `enzyme_factor`, straight after `trials`. Without `--enzyme`, neither
 report mentions a factor.
-
-## Time and memory
-
-Molecules are counted and not stored, and reads are traced back through the cycles in bulk, so a
-billion reads take only about four times as long as a thousand. The time grows with classes × trials
-× the sum of the cycle counts: the example takes 0.1 s on four cores, and with 2,000 classes about
-80 s. Memory grows with classes × trials and with classes × cycles, and classes have no limit.
-Each depth takes about as long as one more test of the recommended count, and keeps a result for each
-class. Depths have no limit either. If none passes, the text report may try them all again at every
-greater count, so its time can grow with depths × counts.
 
 ## What's proved, and what's tested
 
@@ -266,7 +258,7 @@ Trying another enzyme:
   the line about the scarcest reagent, the line "With … cycles", and both recommendations. A factor
   of 1 changes none of them.
 
-Only tested:
+These things are only tested:
 - That copying, cleanup, miscopied tags and reading happen with the right chances, with or without
   `--enzyme`. The random draws are compared with textbook distributions, and whole trials with a model
   that follows every molecule, with its origin and its tag, and every unit of each reagent.
@@ -274,6 +266,8 @@ Only tested:
 - That trials don't repeat each other, and that a trial is the same reaction for every cycle count.
 - That the count in the line "With … cycles" is recommended if it's the only one listed.
 - Reading the plan and the options, and refusing bad ones with a true message that names the setting.
+  One case is known to fail: a setting in the wrong place can get a misleading message, as
+  [NOTES.md](NOTES.md) describes.
 - Every mean and percentage, printing the tables, the JSON and the enzyme factor, and the exit codes.
   A script checks that the examples print what's shown above.
 - When the report says "More cycles can't help" or "No depth can help", or warns of the planned depth or
@@ -281,4 +275,63 @@ Only tested:
 - When it gives the line about the scarcest reagent, and that the line is for the most cycles tested.
 - That the same plan, seed and factor give the same report, on any number of cores.
 
-Checked at run time: the plan's ranges as it's read, and overflow and indexes as it runs.
+The plan's ranges are checked as it's read, and overflow and indexes are checked as the program runs.
+
+## The fine print
+
+### Options and exit codes
+
+The command is `tmp/main PLAN`, where PLAN is a file, or `-` to read the plan from standard input.
+
+| Option | What it does |
+|-|-|
+| `--seed N` | Uses other random numbers, in place of those from the plan's `seed` |
+| `--enzyme FACTOR` | Multiplies every efficiency: see [Trying another enzyme](#trying-another-enzyme) |
+| `--json` | Prints JSON, which also has each count's lowest and highest yield, and its classes |
+
+| Exit code | Meaning, with or without `--json` |
+|-|-|
+| 0 | A cycle count is recommended, and so is a depth if the plan has `sequencing`. There may be warnings |
+| 1 | No cycle count is recommended |
+| 2 | The plan or the command line was refused |
+| 3 | The report couldn't be written |
+| 4 | A cycle count is recommended, but no tested depth is |
+
+A plan with a cycle count above 100, or more than 100,000 trials, is refused before anything is
+simulated, with a message that gives the setting and its limit. So is one with `NaN`, `Infinity` or
+`-Infinity` in any setting, with a message that says what that setting accepts.
+
+### Percentages
+
+Only none is `0.0%`, and only all is `100.0%`. A percentage between 0 and 0.1 is shown as `<0.1%`, and
+one between 99.9 and 100 as `>99.9%`, however near the end it is. The required share is shown exactly.
+
+In the line about a shortfall, the scarcest reagent is the one with the least `amount` divided by
+`per_copy`. What's left is its mean units left over the trials, as a share of its `amount`. The loss is
+the molecules that cleanup removed, as a share of those there were before it, over all classes and trials.
+
+### Too few trials
+
+A share below 1 needs at least 1 / (1 - share) trials, rounded up: 20 for 0.95, and 1,000 for 0.999.
+With fewer, every trial has to succeed, so the run can't tell that share from 100%. The report's very
+last line then says so, with or without a recommendation, and even if a plan can't have that many:
+
+```text
+Warning: a share of 99.9% needs at least 1,000 trials, and this run had 200.
+```
+
+**Having enough trials for this rule is no guarantee.** A count or a depth whose real share is a
+little too low can still pass by chance, and more trials only make that less likely. A share of 1
+never gets the warning. It changes no exit code, and isn't in the JSON.
+
+### Time and memory
+
+Molecules are counted and not stored, and reads are traced back through the cycles in bulk, so a
+billion reads take only about four times as long as a thousand. The time grows with classes × trials
+× the sum of the cycle counts: the example takes 0.1 s on four cores, and with 2,000 classes about
+80 s. Memory grows with classes × trials and with classes × cycles: **300 classes at 100,000 trials
+take about 1.6 GB.** Classes have no limit, and nothing warns you of a plan that won't fit.
+
+Each depth takes about as long as one more test of the recommended count, and keeps a result for each
+class. Depths have no limit either. If none passes, the text report may try them all again at every
+greater count, so its time can grow with depths × counts.

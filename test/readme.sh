@@ -5,11 +5,11 @@ set -eu
 project=$(dirname "$0")/..
 example=$project/examples/library.json
 
-sed -n '/^The first run prints:$/,/^```$/p' "$project/README.md" | sed '1,/^```text$/d; $d' > shown
+sed -n '/^The run prints:$/,/^```$/p' "$project/README.md" | sed '1,/^```text$/d; $d' > shown
 "$PROGRAM" "$example" > printed
 diff shown printed
 
-# The README's other two runs.
+# The README's --seed and --json.
 "$PROGRAM" "$example" --seed 2 > reseeded
 grep -q '^Means of 200 trials, with seed 2:$' reseeded
 test "$(sed 1d reseeded)" != "$(sed 1d printed)"
@@ -22,6 +22,18 @@ code=0
 sed 's/"required_yield": 2e10/"required_yield": 9e11/' "$example" | "$PROGRAM" - > short || code=$?
 test "$code" = 1
 test "$(tail -n 1 short)" = "$(grep '^After 28 cycles' "$project/README.md")"
+
+# Plenty of reagent is left in these two, yet the most cycles fail too.
+short_after() {
+  sed "s/\"required_yield\": 2e10/\"required_yield\": 9e11/; s/\"cycles\": .*/\"cycles\": [$1],/" "$example"
+}
+short_after 16 | "$PROGRAM" - | grep -q 'has 96.4% left'
+short_after 100 | "$PROGRAM" - | grep -q '^ *100  690,[0-9,]*  *0/200 '
+short_after 100 | "$PROGRAM" - --enzyme 0 | grep -q '^After 100 cycles, .* has 100.0% left'
+
+# The README's many miscopies, with few extra tags.
+sed 's/"tag_miscopy_chance": 0.0005/"tag_miscopy_chance": 0.1/; s/"reads": 500000/"reads": 1000/' "$example" \
+  | "$PROGRAM" - | grep -q '^ *16 .* 0\.52$'
 
 # The README's warning of too few trials.
 sed 's/"required_share": 0.95/"required_share": 0.999/' "$example" | "$PROGRAM" - > few
